@@ -1,6 +1,8 @@
 import time
 import ./observatory { Observatory }
-import ./spans { Minute }
+import ./patches { Patch }
+import ./sessions { Magnitude, Session }
+import ./spans { Minute, Span }
 
 pub const kochi = Observatory { latitude: 33.56, longitude: 133.53, horizon: 5, sun_depth: 15 }
 
@@ -11,3 +13,16 @@ pub fn utc(text: Str) -> Minute {
 }
 
 pub fn japan(text: Str) -> Minute { utc(text) - 9 * 60 }
+
+// An hour's session from a time in Japan, for which magnitude 11.0 is deep.
+pub fn sweep(from: Str, swept: [Patch], faintest: Magnitude = 11.5) -> Session {
+  Session {
+    id: from,
+    span: Span { start: japan(from), end: japan(from) + 60 },
+    patches: swept,
+    faintest,
+    deep_limit: 11.0,
+    had_haze: false,
+    notes: "",
+  }
+}

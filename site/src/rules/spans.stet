@@ -1,4 +1,5 @@
 // Stretches of time, and how many different minutes they cover.
+import json { Json }
 
 pub const minutes_per_day = 24 * 60
 
@@ -6,7 +7,7 @@ pub const minutes_per_day = 24 * 60
 pub type Minute = Int
 
 // The minutes from `start` up to `end`, which is left out.
-pub data Span { start: Minute, end: Minute } where start < end
+pub data Span is Json { start: Minute, end: Minute } where start < end
 
 pub const all_time = Span { start: Int.min_value(), end: Int.max_value() }
 
