@@ -1,0 +1,75 @@
+// When each morning's darkness ends, and which patches are coming out of the twilight.
+import ./observatory { Observatory }
+import ./patches { Patch }
+import ./sky
+import ./spans { Minute, minutes_per_day }
+
+const minutes_per_degree = 4.0
+const half_a_day = minutes_per_day / 2
+
+// A patch counts as new for this many mornings, and is announced this many ahead.
+pub const emerging_days = 14
+
+pub data Morning {
+  // When the Sun is lowest.
+  midnight: Minute,
+  // The last dark minute. A summer night far from the equator may have none.
+  dawn: Minute?,
+}
+
+// The morning that follows whichever midnight is nearest to `time`.
+pub fn Morning.new(place: Observatory, time: Minute) -> Morning {
+  turned = sky.signed(sky.sidereal_angle(time, place.longitude) - sky.sun(time).ra - 180.0)
+  midnight = time - (turned * minutes_per_degree).round().to_int_clamped(-half_a_day, half_a_day)
+  Morning { midnight, dawn: last_dark_minute(place, midnight) }
+}
+
+// The Sun climbs from midnight to noon, so dawn can be found by halving. In a polar night, the
+// morning ends at noon.
+fn last_dark_minute(place: Observatory, midnight: Minute) -> Minute? {
+  if not place.is_dark(midnight) { return none }
+  var dark = midnight, light = midnight + half_a_day
+  while light - dark > 1 {
+    middle = dark + (light - dark) / 2
+    if place.is_dark(middle) { dark = middle } else { light = middle }
+  }
+
+  dark
+}
+
+pub fn Morning.end(self) -> Minute { @dawn else @midnight }
+
+// `in_days` counts to the patch's first morning, so it's 0 or less once the patch is out.
+pub data Emergence { patch: Patch, in_days: Int }
+
+pub fn Emergence.is_out(self) -> Bool { @in_days <= 0 }
+
+// The patches that have lately come within reach in the east, or soon will, from the earliest to
+// the latest. To be within reach, a patch has to be up `minutes_needed` before dawn.
+pub fn emergences(place: Observatory, morning: Morning, minutes_needed: Int) -> List<Emergence> {
+  last_chances = List.filled_by(2 * emerging_days + 1, index => {
+    other = Morning(place, morning.midnight + (index - emerging_days) * minutes_per_day)
+    other.dawn.map(dawn => dawn - minutes_needed)
+  })
+
+  found = patches.all.filter_map(patch => emergence(place, patch, last_chances))
+  found.sorted_by(emerged => emerged.in_days)
+}
+
+// `last_chances` has a time for each morning, with this morning's in the middle.
+fn emergence(place: Observatory, patch: Patch, last_chances: [Minute?]) -> Emergence? {
+  (past, coming) = (last_chances[..emerging_days], last_chances[emerging_days..])
+  first = if is_in_reach(place, patch, coming[0]) {
+    (try past.find_last_where(time => not is_in_reach(place, patch, time))) + 1
+  } else {
+    (try coming.find_where(time => is_in_reach(place, patch, time))) + emerging_days
+  }
+
+  // When dawn comes much earlier each day, it uncovers sky in the west, which is hardly new.
+  if not place.is_rising(patch, try last_chances[first]) { return none }
+  Emergence { patch, in_days: first - emerging_days }
+}
+
+fn is_in_reach(place: Observatory, patch: Patch, last_chance: Minute?) -> Bool {
+  last_chance is some(time) and place.is_up(patch, time)
+}

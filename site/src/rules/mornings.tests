@@ -1,0 +1,43 @@
+import ./fixtures { japan, kochi, utc }
+
+const tromso = Observatory { ..kochi, latitude: 69.65, longitude: 18.96 }
+
+test "astronomical twilight begins in Tokyo at 05:20 on New Year's Day" {
+  tokyo = Observatory { ..kochi, latitude: 35.66, longitude: 139.74, sun_depth: 18 }
+  dawn = Morning(tokyo, japan("2027-01-01 00:00")).end()
+  expect (dawn - japan("2027-01-01 05:20")).abs() <= 1
+}
+
+test "an arctic summer has no dawn, and nothing emerges" {
+  morning = Morning(tromso, utc("2027-06-21 00:00"))
+  expect morning.dawn is none
+  expect emergences(tromso, morning, 10).is_empty()
+}
+
+test "a polar night's morning ends at noon" {
+  morning = Morning(Observatory { ..kochi, latitude: 90.0 }, japan("2026-12-21 00:00"))
+  expect morning.dawn == morning.midnight + 719
+}
+
+test "Antares comes back in January, and is old news by March" {
+  antares = patches.at(16, 6)
+  for (date, is_listed) in [("2026-12-01", false), ("2027-01-09", true), ("2027-03-02", false)] {
+    found = emergences(kochi, Morning(kochi, japan("{date} 00:00")), 10)
+    expect found.any(emerged => emerged.patch == antares) == is_listed
+  }
+}
+
+test "a patch emerges in the east, on the first morning that it's up in time" {
+  place = Observatory { ..kochi, latitude: each(33.56, -31.3, 0.0, 52.0) }
+  morning = Morning(place, japan(each("2027-01-09 00:00", "2027-04-20 00:00")))
+  found = emergences(place, morning, 10)
+  expect not found.is_empty()
+  for emerged in found {
+    midnight = morning.midnight + emerged.in_days * 1440
+    first = Morning(place, midnight).end() - 10
+    expect -13 <= emerged.in_days <= 14
+    expect place.is_up(emerged.patch, first)
+    expect place.direction(emerged.patch.center(), first).azimuth < 180.0
+    expect not place.is_up(emerged.patch, Morning(place, midnight - 1440).end() - 10)
+  }
+}
