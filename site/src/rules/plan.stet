@@ -1,0 +1,92 @@
+// The order in which to sweep on one morning.
+import json { Json }
+import ./coverage { Coverage }
+import ./mornings { Morning }
+import ./observatory { Observatory }
+import ./patches { Patch }
+import ./priority
+import ./spans { Span }
+
+pub type PatchCount = Int where 1 <= it <= 24, "Enter from 1 to 24 patches."
+pub type PatchMinutes = Int where 2 <= it <= 60, "Enter from 2 to 60 minutes."
+
+pub data Pace is Json { patch_count: PatchCount, minutes_each: PatchMinutes }
+
+pub data Stop { patch: Patch, span: Span }
+
+// What's known of the sky so far, which decides what's worth a look.
+pub data History { coverage: Coverage, emerging: List<Patch> }
+
+// The plan is filled backward from dawn, because the patches nearest the Sun are only up at the
+// very end, while the rest can be swept at any time.
+pub fn suggest(place: Observatory, morning: Morning, pace: Pace, history: History) -> List<Stop> {
+  // In every minute of its turn, a patch is above the horizon and the Sun is far enough below it.
+  claim every stop in result {
+    every time in stop.span.start..=stop.span.end {
+      place.lowest_altitude(stop.patch, time) > F64(place.horizon)
+        and place.sun_altitude(time) <= -F64(place.sun_depth)
+    }
+  }
+
+  // Whatever the settings, nobody is sent to look at the ground, or into a bright sky.
+  claim every stop in result {
+    every time in stop.span.start..=stop.span.end {
+      place.lowest_altitude(stop.patch, time) > 0.0 and place.sun_altitude(time) <= -12.0
+    }
+  }
+
+  // The telescope is never wanted in two places at once, and no patch comes up twice.
+  claim every later in 0..result.size {
+    every earlier in 0..later {
+      result[earlier].span.end <= result[later].span.start
+        and result[earlier].patch != result[later].patch
+    }
+  }
+
+  var stops = List<Stop>(), end = morning.end()
+  for _ in 0..pace.patch_count {
+    span = Span { start: end - pace.minutes_each, end }
+    if span.start < morning.midnight { break }
+    if best_patch(place, span, history, stops) is some(patch) {
+      stops.insert(0, Stop { patch, span })
+    }
+
+    end = span.start
+  }
+
+  stops
+}
+
+pub fn is_observable(place: Observatory, patch: Patch, span: Span) -> Bool {
+  claim result
+    == every time in span.start..=span.end { place.is_up(patch, time) and place.is_dark(time) }
+
+  for time in span.start..=span.end {
+    if not place.is_up(patch, time) or not place.is_dark(time) { return false }
+  }
+
+  true
+}
+
+fn best_patch(place: Observatory, span: Span, history: History, later: [Stop]) -> Patch? {
+  claim if result is some(patch) {
+    is_observable(place, patch, span) and every stop in later { stop.patch != patch }
+  }
+
+  ranked(place, span, history, later.first()?.patch).first_where(
+    patch => later.all(stop => stop.patch != patch)
+      and is_observable(place, patch, span)
+      and not priority.is_in_moon_glare(place, patch, span.start)
+  )
+}
+
+// Every patch, with the most worthwhile first.
+fn ranked(place: Observatory, span: Span, history: History, next: Patch?) -> List<Patch> {
+  scored = patches.all.map(patch => {
+    need = priority.need(history.coverage.days_unseen(patch), history.emerging.has(patch))
+    worth = need * priority.promise(place, patch, span.start)
+    (patch, worth - priority.slew_cost(patch, next else patch))
+  })
+
+  scored.sorted_by(((_, score)) => -score).map(((patch, _)) => patch)
+}

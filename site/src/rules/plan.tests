@@ -1,0 +1,64 @@
+import ./fixtures { japan, kochi, sweep }
+import ./sessions { Session }
+import ./sky
+
+const usual_pace = Pace { patch_count: 9, minutes_each: 10 }
+
+fn plan_for(date: Str, log: [Session], place: Observatory = kochi) -> List<Stop> {
+  morning = Morning(place, japan("{date} 00:00"))
+  out = mornings.emergences(place, morning, 10).filter(emerged => emerged.is_out())
+  history = History { coverage: Coverage(log, morning.end()), emerging: out.map(it => it.patch) }
+  suggest(place, morning, usual_pace, history)
+}
+
+fn patches_for(date: Str, log: [Session]) -> List<Patch> {
+  plan_for(date, log).map(stop => stop.patch)
+}
+
+test "the plan fills the 90 minutes before dawn, in the east" {
+  dawn = Morning(kochi, japan("2027-01-09 00:00")).end()
+  stops = plan_for("2027-01-09", [])
+  expect stops.map(stop => dawn - stop.span.start) == [90, 80, 70, 60, 50, 40, 30, 20, 10]
+  expect stops.all(stop => stop.span.length() == 10 and kochi.is_rising(stop.patch, stop.span.end))
+}
+
+test "it ends on a patch that has just emerged" {
+  found = mornings.emergences(kochi, Morning(kochi, japan("2027-01-09 00:00")), 10)
+  expect found.map(emerged => emerged.patch).has(patches_for("2027-01-09", [])[8])
+}
+
+test "yesterday's deep sweep sends the plan elsewhere, but a hazy one changes nothing" {
+  first = patches_for("2027-01-09", [])
+  expect not patches_for("2027-01-09", [sweep("2027-01-08 04:30", first)]).any(it => first.has(it))
+  expect patches_for("2027-01-09", [sweep("2027-01-08 04:30", first, faintest: 10.9)]) == first
+}
+
+test "the one patch that has been neglected is in the plan" {
+  neglected = patches.at(14, 11)
+  others = patches.all.filter(patch => patch != neglected)
+  log = [sweep("2026-09-01 04:00", patches.all), sweep("2027-01-07 04:00", others)]
+  expect patches_for("2027-01-09", log).has(neglected)
+}
+
+test "it keeps clear of a bright Moon, even if only the sky round it is overdue" {
+  moon = sky.moon(japan("2027-01-25 05:00"))
+  far = patches.all.filter(patch => sky.separation(patch.center(), moon) > 35.0)
+  found = patches_for("2027-01-25", [sweep("2027-01-24 04:00", far)])
+  expect found.size == 9 and found.all(patch => far.has(patch))
+}
+
+test "a white night has no plan" {
+  expect plan_for("2027-06-21", [], place: Observatory { ..kochi, latitude: 60.0 }).is_empty()
+}
+
+test "at any latitude and season, the corners of each patch clear the hills in the dark" {
+  place = Observatory { ..kochi, latitude: each(-90.0, -31.3, 0.0, 51.0, 78.0), horizon: 20 }
+  for stop in plan_for(each("2027-03-02", "2027-06-21", "2027-12-21"), [], place: place) {
+    for time in [stop.span.start, stop.span.end] {
+      expect place.direction(sky.sun(time), time).altitude <= -15.0
+      for (east, north) in [(0.0, 0.0), (0.0, 1.0), (1.0, 0.0), (1.0, 1.0)] {
+        expect place.direction(stop.patch.point(east, north), time).altitude > 20.0
+      }
+    }
+  }
+}
