@@ -19,10 +19,26 @@ pub data Morning {
 
 // The morning that follows whichever midnight is nearest to `time`.
 pub fn Morning.new(place: Observatory, time: Minute) -> Morning {
-  turned = sky.signed(sky.sidereal_angle(time, place.longitude) - sky.sun(time).ra - 180.0)
-  midnight = time - (turned * minutes_per_degree).round().to_int_clamped(-half_a_day, half_a_day)
+  // Starting from mean midnight gives the very same answer at any time of the night.
+  ahead_of_utc = minutes_to_turn(place.longitude)
+  day = (time + ahead_of_utc + half_a_day).floor_div(minutes_per_day)
+  mean = day * minutes_per_day - ahead_of_utc
+  past_lowest = sky.signed(sky.sidereal_angle(mean, place.longitude) - sky.sun(mean).ra - 180.0)
+  midnight = mean - minutes_to_turn(past_lowest)
   Morning { midnight, dawn: last_dark_minute(place, midnight) }
 }
+
+// The first morning that isn't over.
+pub fn Morning.next(place: Observatory, now: Minute) -> Morning {
+  nearest = Morning(place, now)
+  if now < nearest.end() { nearest } else { nearest.plus_days(place, 1) }
+}
+
+pub fn Morning.plus_days(self, place: Observatory, days: Int) -> Morning {
+  Morning(place, @midnight + days * minutes_per_day)
+}
+
+fn minutes_to_turn(angle: F64) -> Int { (angle * minutes_per_degree).round().to_int_clamped() }
 
 // The Sun climbs from midnight to noon, so dawn can be found by halving. In a polar night, the
 // morning ends at noon.
@@ -48,8 +64,7 @@ pub fn Emergence.is_out(self) -> Bool { @in_days <= 0 }
 // the latest. To be within reach, a patch has to be up `minutes_needed` before dawn.
 pub fn emergences(place: Observatory, morning: Morning, minutes_needed: Int) -> List<Emergence> {
   last_chances = List.filled_by(2 * emerging_days + 1, index => {
-    other = Morning(place, morning.midnight + (index - emerging_days) * minutes_per_day)
-    other.dawn.map(dawn => dawn - minutes_needed)
+    morning.plus_days(place, index - emerging_days).dawn.map(dawn => dawn - minutes_needed)
   })
 
   found = patches.all.filter_map(patch => emergence(place, patch, last_chances))

@@ -41,3 +41,12 @@ test "a patch emerges in the east, on the first morning that it's up in time" {
     expect not place.is_up(emerged.patch, Morning(place, midnight - 1440).end() - 10)
   }
 }
+
+test "the next morning stays the same from one dawn until the next" {
+  morning = Morning(kochi, japan("2027-03-02 00:00"))
+  for now in ["03-01 06:00", "03-01 13:00", "03-01 23:59", "03-02 05:00"] {
+    expect Morning.next(kochi, japan("2027-{now}")) == morning
+  }
+
+  expect Morning.next(kochi, morning.end()) == morning.plus_days(kochi, 1)
+}

@@ -1,0 +1,8 @@
+// The observer's site and habits.
+import storage
+import ../rules/settings { Settings, usual }
+
+live saved = storage.slot("settings", usual)
+
+pub live chosen: Settings = @saved.value
+pub live place = @chosen.place
