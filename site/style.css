@@ -9,6 +9,7 @@
   --card: #0e1427;
   --popover: #141b33;
   --muted: #19213c;
+  --secondary: #1d2746;
   --accent: #1d2746;
   --border: #232d4d;
   --foreground: #e6eaf6;
@@ -19,6 +20,8 @@
 }
 
 body { background: radial-gradient(70rem 24rem at 20% 0, #18224a, transparent) no-repeat var(--background) }
+
+h1, h2 { font-family: var(--font-heading) }
 
 .panel {
   display: grid;

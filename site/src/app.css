@@ -5,3 +5,4 @@ h1 img { width: 1.9rem }
 main { display: grid; grid-template-columns: minmax(0, 1fr); gap: 1rem; padding-top: 1rem }
 
 .summary { display: flex; flex-wrap: wrap; align-items: center; justify-content: space-between; gap: 1rem 3rem }
+.notice { padding: 0.45rem 0.9rem; border: 1px solid #f5b46144; border-radius: 0.6rem; background: #f5b46112 }

@@ -1,12 +1,14 @@
 // The time, as the clock at the observing site shows it.
 import locale
 import time { Date, TimeOfDay }
+import ../rules/mornings { Morning }
 import ../rules/spans { Minute }
 import ./observer
 
 const ms_per_minute = 60_000
 
 pub var now = read()
+pub live next_morning = Morning.next(observer.place, @now)
 
 // Settings from another browser may name a zone that this one doesn't know.
 pub live zone: Text = if is_known_zone(observer.chosen.zone) { observer.chosen.zone } else { "UTC" }

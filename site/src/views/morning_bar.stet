@@ -4,6 +4,7 @@ import ../rules/sky
 import ../state/observer
 import ../state/outlook
 import ../state/site_clock
+import ./words
 
 pub view MorningBar() {
   <div class="morning">
@@ -11,7 +12,7 @@ pub view MorningBar() {
       if outlook.days_ahead == 0 {
         "Your next dawn"
       } else {
-        "{outlook.days_ahead.with_noun("day", "days")} after "
+        "{words.days(outlook.days_ahead)} after "
         <button class="link" on.click={outlook.look_ahead(0)}>"your next dawn"</button>
       }
     </p>

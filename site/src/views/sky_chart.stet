@@ -3,6 +3,7 @@ import ../rules/patches
 import ../rules/sky
 import ../state/outlook
 import ./chart_layers { Axes, Ground, Stars, SunAndMoon }
+import ./coverage_layers { EmergingPatches, Legend, SweptPatches }
 
 // The chart is centered on the morning sky, which is this far west of the Sun.
 const hours_from_sun = 4
@@ -23,21 +24,13 @@ pub view SkyChart() {
       <clipPath id="grid"><rect width={@frame.width()} height={chart.height}/></clipPath>
       <Axes frame={@frame}/>
       <g clip-path="url(#grid)">
-        for patch in patches.all key patch.name() {
-          at = @frame.corner(patch)
-          <rect
-            x={at.x}
-            y={at.y}
-            width={cell_width}
-            height={cell_height}
-            fill="#111a33"
-            stroke="#223"
-          />
-        }
+        <SweptPatches frame={@frame}/>
         <Stars frame={@frame}/>
         <Ground frame={@frame} time={outlook.morning.end()}/>
         <SunAndMoon frame={@frame} time={outlook.morning.end()}/>
+        <EmergingPatches frame={@frame}/>
       </g>
     </svg>
+    <Legend/>
   </section>
 }

@@ -1,0 +1,21 @@
+// The sessions that have been logged.
+import storage
+import ../rules/sample
+import ../rules/sessions { Session }
+import ./observer
+import ./site_clock
+
+live records = storage.records<Session>("sessions")
+live has_begun = storage.slot("has-begun", false)
+
+pub live own: List<Session> = @records.all.values()
+pub live is_sample = not @records.is_loading and @own.is_empty() and not @has_begun.value
+
+// The sample is never saved, so it can't get mixed up with real sessions.
+pub live shown: List<Session> = if @is_sample {
+  sample.year_before(observer.place, site_clock.next_morning)
+} else {
+  @own
+}
+
+pub fn put_sample_away() { @has_begun.set(true) }
