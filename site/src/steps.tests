@@ -22,3 +22,17 @@ pub fn are_drawn(tab: BrowserTab, class: Str, names: [Str]) -> Bool {
   tab.count(css("#chart rect.{class}")) == names.size
     and names.all(name => tab.count(css("#chart rect.{class}[data-patch='{name}']")) == 1)
 }
+
+// The middle of a patch on the chart for 2 March, whose left edge is at 6h.
+pub fn spot(hour: Int, south_edge: Int) -> (F64, F64) {
+  (F64((5 - hour).floor_mod(24)) * 40.0 + 20.0, F64(85 - south_edge) * 2.8)
+}
+
+pub fn point(tab: BrowserTab, at: (F64, F64)) { tab.point_at(css("#chart"), at.0, at.1) }
+
+pub fn drag(tab: BrowserTab, from: (F64, F64), to: (F64, F64)) {
+  point(tab, from)
+  tab.pointer_down()
+  point(tab, to)
+  tab.pointer_up()
+}

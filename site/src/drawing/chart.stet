@@ -16,6 +16,7 @@ pub const top_margin = 22.0
 pub data Frame { middle_hour: Int, columns: Int }
 
 pub fn Frame.width(self) -> F64 { F64(@columns) * cell_width }
+pub fn Frame.full_width(self) -> F64 { side_margin + @width() + side_margin / 3.0 }
 
 fn Frame.hour_in(self, column: Int) -> Int {
   (@middle_hour + @columns / 2 - 1 - column).floor_mod(hour_count)
@@ -69,4 +70,23 @@ fn declinations_up(place: Observatory, hour_angle: F64) -> (F64, F64) {
   peak = toward_pole.atan2(toward_equator).to_degrees()
   reach = sky.arccos(sky.sin(F64(place.horizon)) / max(toward_pole.hypot(toward_equator), 1e-9))
   ((peak - reach).clamp(-91.0, 91.0), (peak + reach).clamp(-91.0, 91.0))
+}
+
+// The point under a pointer, when the chart and its margins are drawn `drawn_width` pixels wide.
+pub fn Frame.from_pixels(self, x: F64, y: F64, drawn_width: F64) -> Point {
+  scale = @full_width() / max(drawn_width, 1.0)
+  Point { x: x * scale - side_margin, y: y * scale - top_margin }
+}
+
+pub fn Frame.patch_at(self, point: Point) -> Patch? {
+  column = try (point.x / cell_width).floor().to_int(low: 0, high: @columns - 1)
+  row = try (point.y / cell_height).floor().to_int(low: 0, high: band_count - 1)
+  patches.at(@hour_in(column), band_count - 1 - row)
+}
+
+// A quick drag is reported as a few long jumps, so the points between them are filled in.
+pub fn Frame.patches_along(self, from: Point, to: Point) -> List<Patch> {
+  steps = ((to.x - from.x).hypot(to.y - from.y) / 8.0).ceil().to_int_clamped(1, 1000)
+  points = List.filled_by(steps, step => from.toward(to, F64(step + 1) / F64(steps)))
+  points.filter_map(point => @patch_at(point))
 }

@@ -22,3 +22,11 @@ test "the horizon is drawn where the altitude is that of the hills" {
     expect sky.altitude(200.0 - ra, dec, place.latitude).is_near(5.0, 0.001)
   }
 }
+
+test "the patch under a point is the one that's drawn there" {
+  frame = Frame { middle_hour: each(-3, 0, 18, 40), columns: each(10, 24) }
+  shown = patches.all.filter(patch => frame.shows(patch))
+  expect shown.size == frame.columns * 18
+  expect shown.all(patch => frame.patch_at(frame.locate(patch.center())) == patch)
+  expect frame.patch_at(Point { x: -1.0, y: 10.0 }) is none
+}

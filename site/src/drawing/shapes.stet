@@ -1,5 +1,9 @@
 pub data Point { x: F64, y: F64 }
 
+pub fn Point.toward(self, other: Point, share: F64) -> Point {
+  Point { x: @x + (other.x - @x) * share, y: @y + (other.y - @y) * share }
+}
+
 // An SVG path through the points.
 pub fn line(points: [Point]) -> Text {
   if points.is_empty() { return "" }

@@ -1,36 +1,79 @@
-import ../drawing/chart { Frame, cell_height, cell_width, side_margin, top_margin }
-import ../rules/patches
+import icons { Icon }
+import ../drawing/chart { Frame }
+import ../rules/patches { Patch }
 import ../rules/sky
+import ../state/brush
 import ../state/outlook
-import ./chart_layers { Axes, Ground, Stars, SunAndMoon }
-import ./coverage_layers { EmergingPatches, Legend, SweptPatches }
+import ./chart_grid { ChartGrid }
+import ./coverage_layers { Legend }
+import ./words
 
 // The chart is centered on the morning sky, which is this far west of the Sun.
 const hours_from_sun = 4
+const hours_per_turn = 3
+
+// A finger needs larger patches than a phone has room for, unless it shows only some of the sky.
+const least_column_pixels = 30
+const margin_pixels = 90
+
+fn columns_that_fit() -> Int {
+  pairs = (Window.size().0 - margin_pixels) / least_column_pixels / 2
+  (2 * pairs).clamp(8, patches.hour_count)
+}
 
 pub view SkyChart() {
-  live frame = Frame {
-    middle_hour: patches.hour_of(sky.sun(outlook.morning.end()).ra) - hours_from_sun,
-    columns: patches.hour_count,
+  var columns = columns_that_fit()
+  var hours_turned = 0
+  live sun_hour = patches.hour_of(sky.sun(outlook.morning.end()).ra)
+  live frame = Frame { middle_hour: @sun_hour - hours_from_sun + @hours_turned, columns: @columns }
+
+  task fit_window {
+    loop {
+      await Window.wait_for(["resize"])
+      @columns = columns_that_fit()
+    }
   }
 
-  live full_width = side_margin + @frame.width() + side_margin / 2.0
-
-  <section class="panel" aria-label="Sky chart">
-    <svg
-      id="chart"
-      viewBox="{-side_margin} {-top_margin} {@full_width} {top_margin + chart.height}"
-    >
-      <clipPath id="grid"><rect width={@frame.width()} height={chart.height}/></clipPath>
-      <Axes frame={@frame}/>
-      <g clip-path="url(#grid)">
-        <SweptPatches frame={@frame}/>
-        <Stars frame={@frame}/>
-        <Ground frame={@frame} time={outlook.morning.end()}/>
-        <SunAndMoon frame={@frame} time={outlook.morning.end()}/>
-        <EmergingPatches frame={@frame}/>
-      </g>
-    </svg>
+  <section id="sky" class="panel" aria-label="Sky chart">
+    <div class="row">
+      <Readout/>
+      <button
+        class="icon small"
+        aria-label="Turn the chart east"
+        on.click={@hours_turned += hours_per_turn}
+      >
+        <Icon name={icons.arrow_left}/>
+      </button>
+      <button
+        class="icon small"
+        aria-label="Turn the chart west"
+        on.click={@hours_turned -= hours_per_turn}
+      >
+        <Icon name={icons.arrow_right}/>
+      </button>
+    </div>
+    <ChartGrid frame={@frame} on.turn={@hours_turned += value}/>
     <Legend/>
   </section>
+}
+
+view Readout() {
+  <div class="readout" aria-live="polite">
+    if brush.pointed is some(patch) {
+      <h2>"{patch.name()}, {words.landmark(patch)}"</h2>
+      <p class="muted">{history(patch)}</p>
+    } else {
+      <h2>"Your swept sky"</h2>
+      <p class="muted">
+        <span class="for-mouse">"Drag over the patches that you covered to log a session."</span>
+        <span class="for-touch">"Tap a patch to see when you swept it."</span>
+      </p>
+    }
+  </div>
+}
+
+fn history(patch: Patch) -> Text {
+  unseen = words.unseen(outlook.swept.days_unseen(patch))
+  hazy_look = outlook.swept.hazy_look(patch) else return "{unseen}."
+  "{unseen}, but for a hazy look on {words.date(hazy_look)}."
 }
