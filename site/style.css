@@ -35,3 +35,6 @@ h1, h2 { font-family: var(--font-heading) }
 }
 
 .panel h2 { font-size: 1.25rem; font-weight: 400 }
+
+.pair { display: grid; grid-template-columns: repeat(2, minmax(0, 1fr)); align-items: start; gap: 0.3rem 0.75rem }
+.pair > small { grid-column: 1 / -1 }

@@ -1,18 +1,34 @@
+import icons { Icon }
+import widgets/toasts
+import ./state/editor
 import ./state/notebook
 import ./views/morning_bar { MorningBar }
+import ./views/session_form { SessionForm }
 import ./views/sky_chart { SkyChart }
 import ./views/totals { Totals }
+
+fn log_session() {
+  editor.open_new()
+  Window.focus("chart")
+}
 
 view Page() {
   <div class="page dark">
     <header class="row">
       <h1><img src="/comet.svg" alt=""/>"Comet Sweep Notebook"</h1>
+      <button class="primary" disabled={editor.is_open} on.click={log_session()}>
+        <Icon name={icons.pencil_line}/>"Log a session"
+      </button>
     </header>
     <main>
       if notebook.is_sample { <SampleNotice/> }
       <div class="summary"><MorningBar/><Totals/></div>
-      <SkyChart/>
+      <div class="desk">
+        <SkyChart/>
+        if editor.opened is some(opened) { <SessionForm key={opened.id} opened={opened}/> }
+      </div>
     </main>
+    <toasts.ToastList/>
   </div>
 }
 

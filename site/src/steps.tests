@@ -36,3 +36,16 @@ pub fn drag(tab: BrowserTab, from: (F64, F64), to: (F64, F64)) {
   point(tab, to)
   tab.pointer_up()
 }
+
+pub fn fill_session(tab: BrowserTab, date: Str, from: Str, to: Str, faintest: Str) {
+  tab.type("Date it began", date)
+  tab.type("From", from)
+  tab.type("To", to)
+  tab.type("Faintest stars", faintest)
+}
+
+// Marks 19h 0°, in a way that needs no layout.
+pub fn mark_by_keys(tab: BrowserTab) {
+  tab.press_in(css("#chart"), "left")
+  tab.press("space")
+}

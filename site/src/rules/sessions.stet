@@ -35,3 +35,8 @@ pub fn Session.depth(self) -> Depth {
 pub fn minutes_searched(sessions: [Session], period: Span) -> Int {
   spans.minutes_covered(sessions.map(session => session.span), period)
 }
+
+// How much of a session's time the log has already, apart from any earlier version of that session.
+pub fn Session.minutes_shared(self, log: [Session]) -> Int {
+  minutes_searched(log.filter(other => other.id != @id), @span)
+}

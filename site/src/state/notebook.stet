@@ -19,3 +19,8 @@ pub live shown: List<Session> = if @is_sample {
 }
 
 pub fn put_sample_away() { @has_begun.set(true) }
+
+pub fn save(session: Session) {
+  @records.set(session.id, session)
+  put_sample_away()
+}

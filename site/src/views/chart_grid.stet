@@ -3,6 +3,7 @@ import ../drawing/chart { Frame, side_margin, top_margin }
 import ../drawing/shapes { Point }
 import ../rules/patches { Patch }
 import ../state/brush
+import ../state/editor
 import ../state/outlook
 import ./chart_layers { Axes, Ground, Stars, SunAndMoon }
 import ./coverage_layers { EmergingPatches, PatchBox, SweptPatches }
@@ -18,6 +19,9 @@ pub view ChartGrid(frame: Frame, on.turn: Int) {
     patch = frame.patch_at(point_of(event)) else return
     brush.point_at(patch)
     if event.button != 0 or @drag is not none { return }
+
+    // A finger is for scrolling the page, until a session is being logged.
+    if event.touch and not editor.is_open { return }
     @drag = Drag { pointer: event.id, last: point_of(event) }
     brush.begin(patch)
   }
@@ -34,6 +38,7 @@ pub view ChartGrid(frame: Frame, on.turn: Int) {
   fn finish() {
     @drag = none
     brush.finish()
+    if not brush.marked.is_empty() { editor.open_new() }
   }
 
   fn interrupt() {
@@ -70,6 +75,7 @@ pub view ChartGrid(frame: Frame, on.turn: Int) {
     viewBox="{-side_margin} {-top_margin} {frame.full_width()} {top_margin + chart.height}"
     role="application"
     aria-label="Grid of the sky. The arrow keys move, and Space marks a patch."
+    class.marking={editor.is_open}
     tabindex="0"
     on.pointerdown={press(event)}
     on.pointermove={move(event)}

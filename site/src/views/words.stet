@@ -22,3 +22,5 @@ pub fn unseen(days_unseen: Int?) -> Text {
   count = days_unseen else return "Never swept"
   if count == 0 { "Freshly swept" } else { "Unseen for {days(count)}" }
 }
+
+pub fn patch_count(count: Int) -> Text { count.with_noun("patch", "patches") }

@@ -1,0 +1,65 @@
+// A session as it's being written down, and the mistakes that stop it from being saved.
+import time { Date, TimeOfDay }
+import ./observatory { Observatory }
+import ./patches { Patch }
+import ./sessions { Magnitude, Session }
+import ./spans { Minute, Span }
+
+// Anything longer is far more likely to have its times the wrong way round.
+const longest_session = 16 * 60
+
+pub table Mistake | advice: Str {
+  no_patches      | "Mark at least one patch on the chart."
+  no_time         | "Fill in the date and both times."
+  no_length       | "The session has to end later than it starts."
+  too_long        | "That's over 16 hours. Are the times the wrong way round?"
+  too_old         | "That's before 1900. Check the year."
+  not_over        | "That session hasn't ended yet. Check the date."
+  no_magnitude    | "Note the faintest stars that you could see, as a magnitude."
+}
+
+pub data Times { date: Date?, from: TimeOfDay?, to: TimeOfDay? }
+
+// A session that ends earlier on the clock than it began has run past midnight.
+pub fn Times.end_date(self) -> Date? {
+  if (try @to) < (try @from) { (try @date).plus_days(1) } else { @date }
+}
+
+pub data Draft {
+  id: Text,
+  times: Times,
+  faintest: Magnitude? = none,
+  had_haze: Bool = false,
+  notes: Text = "",
+}
+
+pub fn checked_span(start: Minute, end: Minute, now: Minute) -> Span {
+  if end <= start { fail Mistake.no_length }
+  if end - start > longest_session { fail Mistake.too_long }
+  if start < sessions.datable.start { fail Mistake.too_old }
+  if end > now { fail Mistake.not_over }
+  Span { start, end }
+}
+
+pub fn Draft.to_session(self, span: Span, swept: [Patch], deep_limit: Magnitude) -> Session {
+  if swept.is_empty() { fail Mistake.no_patches }
+  faintest = @faintest else fail Mistake.no_magnitude
+  Session {
+    id: @id,
+    span,
+    patches: swept,
+    faintest,
+    deep_limit,
+    had_haze: @had_haze,
+    notes: @notes.trim(),
+  }
+}
+
+// How many of a session's patches never came into view, which hints at a wrong time or a slip of
+// the hand. It's only a hint, since the session may have been at another site.
+pub fn count_out_of_sight(session: Session, place: Observatory) -> Int {
+  times = List.filled_by(9, step => session.span.start + session.span.length() * step / 8)
+  session.patches.count(
+    patch => times.all(at => place.direction(patch.center(), at).altitude < 0.0)
+  )
+}

@@ -1,0 +1,74 @@
+// The session that's being logged or corrected.
+import page
+import ../rules/draft { Draft, Mistake, Times }
+import ../rules/sessions { Magnitude, Session }
+import ../rules/spans { Span }
+import ./brush
+import ./notebook
+import ./observer
+import ./site_clock
+
+// What the form starts with. It's none while the form is closed.
+pub var opened: Draft? = none
+pub var original: Session? = none
+
+pub live is_open = @opened is not none
+pub live deep_limit: Magnitude = @original?.deep_limit else observer.chosen.deep_limit
+
+pub fn open_new() {
+  if not @is_open {
+    @opened = Draft { id: page.uuid(), times: times_of(likely_span()) }
+  }
+}
+
+pub fn open_existing(session: Session) {
+  @original = session
+  @opened = Draft {
+    id: session.id,
+    times: times_of(session.span),
+    faintest: session.faintest,
+    had_haze: session.had_haze,
+    notes: session.notes,
+  }
+
+  brush.mark_only(session.patches)
+}
+
+pub fn close() {
+  (@opened, @original) = (none, none)
+  brush.mark_only([])
+}
+
+pub fn save(session: Session) {
+  notebook.save(session)
+  close()
+}
+
+pub fn read(typed: Draft) -> Session {
+  typed.to_session(span_of(typed.times), brush.marked, @deep_limit)
+}
+
+// A session of the usual length, which is either ending now or ended at the last dawn.
+fn likely_span() -> Span {
+  length = observer.chosen.pace.patch_count * observer.chosen.pace.minutes_each
+  start = site_clock.next_morning.end() - length
+  if start < site_clock.now { return Span { start, end: site_clock.now } }
+  end = site_clock.next_morning.plus_days(observer.place, -1).end()
+  Span { start: end - length, end }
+}
+
+fn times_of(span: Span) -> Times {
+  Times {
+    date: site_clock.date_of(span.start),
+    from: site_clock.time_of(span.start),
+    to: site_clock.time_of(span.end),
+  }
+}
+
+fn span_of(times: Times) -> Span {
+  // An hour repeats when the clocks go back, so reading untouched times again could move them.
+  if @original is some(session) and @opened?.times == times { return session.span }
+  start = site_clock.minute_at(times.date, times.from) else fail Mistake.no_time
+  end = site_clock.minute_at(times.end_date(), times.to) else fail Mistake.no_time
+  draft.checked_span(start, end, site_clock.now)
+}

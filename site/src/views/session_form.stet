@@ -1,0 +1,103 @@
+import widgets/toasts
+import ../rules/draft { Draft, Mistake }
+import ../rules/sessions { Session }
+import ../state/brush
+import ../state/editor
+import ../state/notebook
+import ../state/observer
+import ../state/site_clock
+import ./words
+
+type Reading = ready(Session) | mistaken(Mistake)
+
+fn reading_of(typed: Draft) -> Reading {
+  :ready(editor.read(typed) catch mistake { return :mistaken(mistake) })
+}
+
+pub view SessionForm(opened: Draft) {
+  var typed = opened
+  var has_tried = false
+  live reading = reading_of(@typed)
+
+  fn save() {
+    @has_tried = true
+    :ready(session) = @reading else return
+    toasts.show(
+      "Saved a {session.depth().name} sweep of {words.patch_count(session.patches.size)}."
+    )
+    editor.save(session)
+  }
+
+  <form class="panel" aria-label="Session" on.submit={save()}>
+    <h2>
+      if editor.original is none { "New session" } else { "Correct this session" }
+    </h2>
+    <Marks/>
+    <label>
+      "Date it began" <input id="session-date" type="date" value={edit @typed.times.date}/>
+    </label>
+    <div class="pair">
+      <label>"From" <input type="time" value={edit @typed.times.from}/></label>
+      <label>"To" <input type="time" value={edit @typed.times.to}/></label>
+      <small class="muted">"{site_clock.zone} time"</small>
+    </div>
+    <label>
+      "Faintest stars"
+      <input
+        aria-label="Faintest stars"
+        aria-describedby="deep-hint"
+        inputmode="decimal"
+        placeholder="Magnitude"
+        value={edit @typed.faintest}
+      />
+      <small id="deep-hint">"A deep sweep reaches magnitude {editor.deep_limit}."</small>
+    </label>
+    <label>
+      <input type="checkbox" checked={edit @typed.had_haze}/>"Haze or cloud got in the way"
+    </label>
+    <label>"Notes" <textarea value={edit @typed.notes}></textarea></label>
+    match @reading {
+      :ready(session) => <Verdict session={session}/>
+      :mistaken(mistake) => if @has_tried { <p class="danger" role="alert">{mistake.advice}</p> }
+    }
+    <footer>
+      <button class="primary">"Save session"</button>
+      <button type="button" class="ghost" on.click={editor.close()}>"Discard"</button>
+    </footer>
+  </form>
+}
+
+view Marks() {
+  <p class="marks">
+    if brush.marked.is_empty() {
+      "Drag over the chart to mark what you covered."
+    } else {
+      "{words.patch_count(brush.marked.size)} marked. Drag from a mark to rub out."
+    }
+  </p>
+}
+
+view Verdict(session: Session) {
+  live shared = session.minutes_shared(notebook.own)
+  live out_of_sight = draft.count_out_of_sight(session, observer.place)
+
+  <div class="verdict" role="status">
+    <p>
+      "{words.duration(session.span.length())}. "
+      match session.depth() {
+        :deep => "This counts as a deep sweep."
+        :hazy => "This is a hazy sweep, so its patches will still count as unseen."
+      }
+    </p>
+    if @shared > 0 {
+      <p class="warning">
+        "It overlaps your log by {words.duration(@shared)}, which will count once."
+      </p>
+    }
+    if @out_of_sight > 0 {
+      <p class="warning">
+        "At that time, {words.patch_count(@out_of_sight)} lay mostly below the horizon here."
+      </p>
+    }
+  </div>
+}

@@ -1,0 +1,94 @@
+import test_tabs { css, open_tab }
+import ../rules/fixtures { sweep }
+import ../steps { are_drawn, drag, fill_session, mark_by_keys, open_notebook, spot, totals }
+
+with test_tabs
+
+test "a drag opens the form on the last dawn, and what's saved outlasts a reload" {
+  tab = open_tab("/")
+  drag(tab, spot(19, 0), spot(18, 0))
+  expect ["Date it began", "From", "To"].map(field => tab.value(field))
+    == ["2027-03-01", "03:56", "05:26"]
+  tab.type("Faintest stars", "11")
+  expect tab.texts(css(".verdict p")) == ["1 h 30 min. This counts as a deep sweep."]
+  tab.click("Save session")
+  expect are_drawn(tab, "marked", [])
+  tab.reload()
+  expect are_drawn(tab, "age-fresh", ["19h 0°", "18h 0°"])
+  expect totals(tab) == ["1 h 30 min", "1", "0.7%"]
+}
+
+test "haze, or stars that aren't faint enough, leave the patch unseen" {
+  tab = open_notebook([])
+  mark_by_keys(tab)
+  had_haze = each(true, false)
+  tab.type("Faintest stars", if had_haze { "13" } else { "10.9" })
+  if had_haze { tab.click("Haze or cloud got in the way") }
+  tab.click("Save session")
+  expect are_drawn(tab, "hazy", ["19h 0°"]) and are_drawn(tab, "age-fresh", [])
+  expect totals(tab) == ["1 h 30 min", "1", "0.0%"]
+}
+
+test "a session may run past midnight, and is warned of an overlap and of sky that was down" {
+  tab = open_notebook([sweep("2027-03-01 00:20", [])])
+  mark_by_keys(tab)
+  fill_session(tab, "2027-02-28", "23:30", "00:45", "12")
+  expect tab.texts(css(".verdict p")) == [
+    "1 h 15 min. This counts as a deep sweep.",
+    "It overlaps your log by 25 min, which will count once.",
+    "At that time, 1 patch lay mostly below the horizon here.",
+  ]
+  tab.click("Save session")
+  expect totals(tab)[0] == "1 h 50 min"
+}
+
+test "each mistake is explained, and nothing is saved" {
+  tab = open_notebook([])
+  tab.click("Log a session")
+  tab.click("Save session")
+  expect tab.is_visible(Mistake.no_patches.advice)
+  mark_by_keys(tab)
+  for (date, from, to, faintest, mistake) in [
+    ("", "04:00", "05:00", "12", Mistake.no_time),
+    ("2027-03-01", "04:00", "04:00", "12", :no_length),
+    ("2027-02-01", "05:00", "04:00", "12", :too_long),
+    ("1027-03-01", "04:00", "05:00", "12", :too_old),
+    ("2027-03-01", "17:00", "18:05", "12", :not_over),
+    ("2027-03-01", "04:00", "05:00", "", :no_magnitude),
+  ] {
+    fill_session(tab, date, from, to, faintest)
+    tab.click("Save session")
+    expect tab.is_visible(mistake.advice)
+  }
+
+  // The field itself refuses a year that's only half typed.
+  fill_session(tab, "0027-03-01", "04:00", "05:00", "12")
+  tab.click("Save session")
+  expect tab.count(css("input:invalid")) == 1
+  tab.click("Discard")
+  expect totals(tab)[1] == "0" and are_drawn(tab, "marked", [])
+}
+
+test "two tabs that log the same minutes keep both sessions, and count the time once" {
+  tabs = [open_notebook([]), open_tab("/")]
+  for tab in tabs {
+    mark_by_keys(tab)
+    tab.type("Faintest stars", "12")
+  }
+
+  for tab in tabs { tab.click("Save session") }
+  for tab in tabs { expect totals(tab) == ["1 h 30 min", "2", "0.4%"] }
+}
+
+test "a finger marks only while logging, and an interrupted touch marks nothing" {
+  tab = open_notebook([])
+  (chart, from, to) = (css("#chart"), spot(19, 0), spot(18, 0))
+  tab.tap(chart)
+  expect are_drawn(tab, "marked", [])
+  tab.click("Log a session")
+  tab.finger_down(chart, from.0, from.1)
+  tab.finger_move(chart, to.0, to.1)
+  expect are_drawn(tab, "marked", ["19h 0°", "18h 0°"])
+  tab.cancel_touch()
+  expect are_drawn(tab, "marked", [])
+}
