@@ -3,7 +3,7 @@
 @palette { color: #f5b461; gray: cool }
 
 /* The page is always dark, since it's read by eyes that have to stay used to the night. */
-:root, .dark {
+:root:has(.dark), .page.dark {
   --font-heading: "Iowan Old Style", "Palatino Linotype", Palatino, Georgia, "Liberation Serif", serif;
   --background: #080c1a;
   --card: #0e1427;

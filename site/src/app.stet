@@ -3,6 +3,7 @@ import widgets/toasts
 import ./state/editor
 import ./state/notebook
 import ./views/morning_bar { MorningBar }
+import ./views/plan_panel { PlanPanel }
 import ./views/session_form { SessionForm }
 import ./views/sky_chart { SkyChart }
 import ./views/totals { Totals }
@@ -25,7 +26,11 @@ view Page() {
       <div class="summary"><MorningBar/><Totals/></div>
       <div class="desk">
         <SkyChart/>
-        if editor.opened is some(opened) { <SessionForm key={opened.id} opened={opened}/> }
+        if editor.opened is some(opened) {
+          <SessionForm key={opened.id} opened={opened}/>
+        } else {
+          <PlanPanel/>
+        }
       </div>
     </main>
     <toasts.ToastList/>

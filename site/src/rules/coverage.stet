@@ -104,6 +104,10 @@ pub fn Coverage.days_unseen(self, patch: Patch) -> Int? {
   (@as_of - (try @deep.get(patch)) + minutes_per_day / 2) / minutes_per_day
 }
 
+pub fn Coverage.is_swept_after(self, patch: Patch, time: Minute) -> Bool {
+  @deep.get(patch) is some(end) and end > time
+}
+
 pub fn Coverage.age(self, patch: Patch) -> Age { age_of(@days_unseen(patch)) }
 
 // When the patch was last swept, if that was through haze.

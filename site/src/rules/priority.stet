@@ -22,12 +22,14 @@ pub fn need(days_unseen: Int?, is_emerging: Bool) -> F64 {
   if is_emerging { staleness * emerging_bonus } else { staleness }
 }
 
-// The chance of finding something is best near the Sun, and above the murk along the horizon.
+// The chance of finding something is best near the Sun, above the murk along the horizon, and away
+// from the poles, where a patch holds little sky.
 pub fn promise(place: Observatory, patch: Patch, time: Minute) -> F64 {
   elongation = sky.separation(patch.center(), sky.sun(time))
   nearness = comet_country / max(elongation, comet_country)
   clarity = (0.7 + place.direction(patch.center(), time).altitude / 100.0).clamp(0.0, 1.0)
-  nearness * clarity
+  breadth = sky.cos(patch.center().dec).sqrt()
+  nearness * clarity * breadth
 }
 
 pub fn slew_cost(from: Patch, to: Patch) -> F64 {

@@ -1,11 +1,14 @@
 // The morning that's being planned, and what follows from it.
 import ../rules/coverage { Coverage }
 import ../rules/mornings
+import ../rules/plan { History, Stop }
+import ../rules/spans { Minute }
 import ./notebook
 import ./observer
 import ./site_clock
 
 pub var days_ahead = 0
+var picked: Stop? = none
 
 pub live morning = site_clock.next_morning.plus_days(observer.place, @days_ahead)
 
@@ -18,5 +21,24 @@ pub live emergences =
   mornings.emergences(observer.place, @morning, observer.chosen.pace.minutes_each)
 
 pub live emerging = @emergences.filter(it => it.is_out()).map(it => it.patch)
+
+// The plan leaves out the morning's own sessions, so that logging one doesn't reshuffle the rest.
+live history = History {
+  coverage: Coverage(notebook.shown, @morning.midnight),
+  emerging: @emerging,
+}
+
+pub live stops = plan.suggest(observer.place, @morning, observer.chosen.pace, @history)
+
+// Unless a stop is picked, the page follows the clock, and otherwise shows the sky nearest dawn.
+pub live shown_stop: Stop? = @stops.first_where(stop => @picked == stop)
+  else @stops.last_where(stop => stop.span.start <= site_clock.now)
+  else @stops.last()
+
+pub live shown_time: Minute = @shown_stop?.span.start else @morning.end()
+
+pub fn show(stop: Stop) { @picked = stop }
+
+pub fn is_done(stop: Stop) -> Bool { @swept.is_swept_after(stop.patch, @morning.midnight) }
 
 pub fn look_ahead(days: Int) { @days_ahead = max(days, 0) }

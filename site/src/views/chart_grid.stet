@@ -7,6 +7,7 @@ import ../state/editor
 import ../state/outlook
 import ./chart_layers { Axes, Ground, Stars, SunAndMoon }
 import ./coverage_layers { EmergingPatches, PatchBox, SweptPatches }
+import ./route { Route }
 
 data Drag { pointer: Int, last: Point }
 
@@ -89,12 +90,13 @@ pub view ChartGrid(frame: Frame, on.turn: Int) {
     <g class="layers" clip-path="url(#grid)">
       <SweptPatches frame={frame}/>
       <Stars frame={frame}/>
-      <Ground frame={frame} time={outlook.morning.end()}/>
-      <SunAndMoon frame={frame} time={outlook.morning.end()}/>
+      <Ground frame={frame} time={outlook.shown_time}/>
+      <SunAndMoon frame={frame} time={outlook.shown_time}/>
       <EmergingPatches frame={frame}/>
       for patch in brush.marked key patch.name() {
         <PatchBox frame={frame} patch={patch} inset={1.0} class="marked"/>
       }
+      <Route frame={frame}/>
       if brush.pointed is some(patch) { <PatchBox frame={frame} patch={patch} class="pointed"/> }
     </g>
   </svg>

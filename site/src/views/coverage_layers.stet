@@ -3,6 +3,7 @@ import ../drawing/chart { Frame, cell_height, cell_width }
 import ../rules/coverage { Age }
 import ../rules/patches { Patch }
 import ../state/outlook
+import ../state/site_clock
 
 pub view PatchBox(frame: Frame, patch: Patch, inset: F64 = 0.5, ...rect) {
   live corner = frame.corner(patch)
@@ -50,6 +51,6 @@ pub view Legend() {
     }
     <li><i class="hazy"></i>"last look was hazy"</li>
     <li><i class="emerging"></i>"out of the twilight"</li>
-    <li><i class="horizon"></i>"your horizon"</li>
+    <li><i class="horizon"></i>"your horizon at {site_clock.text(outlook.shown_time)}"</li>
   </ul>
 }

@@ -1,0 +1,40 @@
+import test_tabs { css, wait }
+import ../rules/fixtures { sweep }
+import ../rules/patches
+import ../rules/sessions { Session }
+import ../steps { fill_session, mark_by_keys, open_notebook }
+
+with test_tabs
+
+// 20h 0° rose last, 19h 0° is next to it, and 23h 0° is lost in the Sun.
+fn all_but_three() -> Session {
+  sweep(
+    "2027-03-01 04:00",
+    patches.all.filter(it => not (it.band == 9 and it.hour is 19 | 20 | 23)),
+  )
+}
+
+test "the plan ends on the unswept patches that can be seen, in the list and on the chart" {
+  tab = open_notebook([all_but_three()])
+  rows = tab.texts(css(".plan li"))
+  expect rows[0].starts_with("1 03:55") and rows[..7].all(row => row.ends_with("Unseen for 1 day"))
+  expect rows[7..] == ["8 05:05 19h 0° Never swept", "9 05:15 20h 0° Out of the twilight"]
+  expect tab.attribute(css("#chart .marker.shown"), "transform") == "translate(380 238)"
+  tab.click(css(".plan li:nth-child(8) button"))
+  expect tab.attribute(css("#chart .marker.shown"), "transform") == "translate(420 238)"
+  expect tab.texts(css("#chart .marker.shown")) == ["8"]
+  expect tab.is_visible("your horizon at 05:05")
+}
+
+test "during the session the plan follows the clock, and ticks off what's logged as deep" {
+  tab = open_notebook([all_but_three()])
+  order = tab.texts(css(".plan li strong"))
+  wait(11h + 13m)
+  expect tab.texts(css(".plan [aria-pressed=true] .when")) == ["05:05"]
+  mark_by_keys(tab)
+  (faintest, ticks) = each(("12", 1), ("9", 0))
+  fill_session(tab, "2027-03-02", "05:05", "05:12", faintest)
+  tab.click("Save session")
+  expect tab.texts(css(".plan li strong")) == order
+  expect tab.count(css(".plan .order svg")) == ticks
+}
