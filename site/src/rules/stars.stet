@@ -6,24 +6,27 @@
 import ./sky { Position, degrees_per_hour }
 
 pub data Star { name: Text, position: Position, magnitude: F64 }
-pub data Constellation { name: Text, stars: List<Star>, strokes: List<List<Position>> }
+data Constellation { stars: List<Star>, strokes: List<List<Position>> }
 
 const catalog: Str = embed "stars.txt"
 
-pub const constellations: List<Constellation> =
+const constellations: List<Constellation> =
   catalog.split_text("\n\n").list().map(read_constellation)
 
 pub const all: List<Star> = constellations.flat_map(constellation => constellation.stars)
+pub const strokes: List<List<Position>> = constellations.flat_map(it => it.strokes)
+
+pub fn Star.is_famous(self) -> Bool { @magnitude < 1.5 }
 
 fn read_constellation(paragraph: Str) -> Constellation {
   lines = paragraph.lines()
-  (abbreviation, some(name)) = lines[0].cut(' ') else panic("a constellation has no name")
+  (abbreviation, _) = lines[0].cut(' ')
   by_letter = Map.of(lines[1..lines.size - 1], line => read_star(line, abbreviation))
-  strokes = lines[lines.size - 1].words().list().map(stroke => {
+  figure = lines[lines.size - 1].words().list().map(stroke => {
     stroke.split('-').list().map(letter => by_letter[letter].position)
   })
 
-  Constellation { name, stars: by_letter.values(), strokes }
+  Constellation { stars: by_letter.values(), strokes: figure }
 }
 
 fn read_star(line: Str, abbreviation: Str) -> (Text, Star) {

@@ -7,8 +7,6 @@ import ../rules/spans { Minute }
 import ../rules/stars
 import ../state/observer
 
-const faintest_named = 1.4
-
 pub view Axes(frame: Frame) {
   <g class="axes">
     for column, hour in frame.hours() key column {
@@ -23,7 +21,7 @@ pub view Axes(frame: Frame) {
 }
 
 pub view Stars(frame: Frame) {
-  live figures = stars.constellations.flat_map(it => it.strokes).map(it => frame.trace(it)).join("")
+  live figures = stars.strokes.map(stroke => frame.trace(stroke)).join("")
   live ecliptic = List.filled_by(73, step => sky.from_ecliptic(F64(step) * 5.0, 0.0))
 
   <path class="ecliptic" d={frame.trace(@ecliptic)}/>
@@ -32,7 +30,7 @@ pub view Stars(frame: Frame) {
     at = frame.locate(star.position)
     <circle class="star" cx={at.x} cy={at.y} r={2.7 - 0.48 * star.magnitude}/>
     // The bright stars round the Southern Cross are too close together for names.
-    if star.magnitude <= faintest_named and star.position.dec > -58.0 {
+    if star.is_famous() and star.position.dec > -58.0 {
       <text class="star-name" x={at.x + 5.0} y={at.y - 4.0}>{star.name}</text>
     }
   }

@@ -28,3 +28,9 @@ button:hover, button[aria-pressed="true"] { background: var(--accent) }
 .when { font-variant-numeric: tabular-nums }
 small { color: var(--muted-foreground); text-align: end }
 .new { color: var(--dawn) }
+
+/* On a tablet the plan is under the chart, and has room for two columns. */
+@media (44rem <= width < 68rem) {
+  .plan.panel { grid-template-columns: 1fr 1fr; column-gap: 1.5rem }
+  h2, .empty { grid-column: 1 / -1 }
+}

@@ -3,16 +3,19 @@ import ../rules/plan { Stop }
 import ../state/observer
 import ../state/outlook
 import ../state/site_clock
+import ./outdoors { Outdoors }
 import ./words
 
 pub view PlanPanel() {
   <section class="panel plan" aria-label="Suggested order">
     <h2>"Suggested order"</h2>
-    if outlook.morning.dawn is none {
+    if outlook.shown_stop is some(stop) {
+      <Outdoors stop={stop}/>
+    } else if outlook.morning.dawn is none {
       <p class="empty">
         "The Sun never gets {observer.place.sun_depth}° below the horizon this night, so there's nothing to suggest."
       </p>
-    } else if outlook.stops.is_empty() {
+    } else {
       <p class="empty">"No patch is up in a dark sky for long enough this morning."</p>
     }
     <ol>

@@ -38,3 +38,12 @@ test "during the session the plan follows the clock, and ticks off what's logged
   expect tab.texts(css(".plan li strong")) == order
   expect tab.count(css(".plan .order svg")) == ticks
 }
+
+test "the view from the site says where to point, and draws the patch there" {
+  tab = open_notebook([all_but_three()])
+  expect tab.texts(css(".plan figcaption"))
+    == ["At 05:15, look 19° up in the east (97°), near Altair."]
+
+  // 180 − 180 × tan(18.72° / 2) / tan(55° / 2) is 123.
+  expect tab.attribute(css("#outdoors .marker.shown"), "transform") == "translate(180 123)"
+}
