@@ -7,6 +7,7 @@ import ./views/plan_panel { PlanPanel }
 import ./views/session_form { SessionForm }
 import ./views/sky_chart { SkyChart }
 import ./views/totals { Totals }
+import ./views/watch_lists { WatchLists }
 
 fn log_session() {
   editor.open_new()
@@ -32,6 +33,7 @@ view Page() {
           <PlanPanel/>
         }
       </div>
+      <WatchLists/>
     </main>
     <toasts.ToastList/>
   </div>

@@ -1,8 +1,9 @@
 // The morning that's being planned, and what follows from it.
 import ../rules/coverage { Coverage }
 import ../rules/mornings
+import ../rules/patches
 import ../rules/plan { History, Stop }
-import ../rules/spans { Minute }
+import ../rules/spans { Minute, Span }
 import ./notebook
 import ./observer
 import ./site_clock
@@ -21,6 +22,13 @@ pub live emergences =
   mornings.emergences(observer.place, @morning, observer.chosen.pace.minutes_each)
 
 pub live emerging = @emergences.filter(it => it.is_out()).map(it => it.patch)
+
+live last_turn = Span {
+  start: @morning.end() - observer.chosen.pace.minutes_each,
+  end: @morning.end(),
+}
+
+pub live in_reach = patches.all.filter(it => plan.is_observable(observer.place, it, @last_turn))
 
 // The plan leaves out the morning's own sessions, so that logging one doesn't reshuffle the rest.
 live history = History {

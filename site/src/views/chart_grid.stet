@@ -11,7 +11,7 @@ import ./route { Route }
 
 data Drag { pointer: Int, last: Point }
 
-pub view ChartGrid(frame: Frame, on.turn: Int) {
+pub view ChartGrid(frame: Frame) {
   var drag: Drag? = none
 
   fn point_of(event: PointerEvent) -> Point { frame.from_pixels(event.x, event.y, event.width) }
@@ -49,9 +49,8 @@ pub view ChartGrid(frame: Frame, on.turn: Int) {
 
   fn move_cursor(east: Int, north: Int) {
     from = brush.pointed else patches.at(frame.middle_hour, patches.band_count / 2)
-    to = patches.at(from.hour + east, (from.band + north).clamp(0, patches.band_count - 1))
-    if not frame.shows(to) { on.turn(to.hour - frame.middle_hour) }
-    brush.point_at(to)
+    band = (from.band + north).clamp(0, patches.band_count - 1)
+    brush.point_at(patches.at(from.hour + east, band))
   }
 
   fn press_key(event: KeyEvent) {

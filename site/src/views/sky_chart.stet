@@ -34,6 +34,13 @@ pub view SkyChart() {
     }
   }
 
+  task keep_pointed_patch_in_view {
+    restart on brush.pointed
+
+    patch = brush.pointed else return
+    if not @frame.shows(patch) { @hours_turned += patch.hour - @frame.middle_hour }
+  }
+
   <section id="sky" class="panel" aria-label="Sky chart">
     <div class="row">
       <Readout/>
@@ -52,7 +59,7 @@ pub view SkyChart() {
         <Icon name={icons.arrow_right}/>
       </button>
     </div>
-    <ChartGrid frame={@frame} on.turn={@hours_turned += value}/>
+    <ChartGrid frame={@frame}/>
     <Legend/>
   </section>
 }

@@ -1,0 +1,18 @@
+.lists { display: grid; grid-template-columns: repeat(auto-fit, minmax(min(21rem, 100%), 1fr)); gap: 1rem }
+ul { max-height: 14.5rem; overflow-y: auto; margin: 0 -0.4rem; padding: 2px; list-style: none }
+ul:empty { display: none }
+li { margin: 0 }
+
+button {
+  display: grid;
+  grid-template-columns: 4.4rem 1fr auto;
+  align-items: baseline;
+  gap: 0.5rem;
+  width: 100%;
+  padding: 0.4rem;
+  border-radius: 0.4rem;
+  text-align: start;
+}
+
+button:hover { background: var(--accent) }
+small { color: var(--foreground) }
