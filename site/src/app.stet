@@ -2,6 +2,7 @@ import icons { Icon }
 import widgets/toasts
 import ./state/editor
 import ./state/notebook
+import ./views/logbook { Logbook }
 import ./views/morning_bar { MorningBar }
 import ./views/plan_panel { PlanPanel }
 import ./views/session_form { SessionForm }
@@ -34,6 +35,7 @@ view Page() {
         }
       </div>
       <WatchLists/>
+      <Logbook/>
     </main>
     <toasts.ToastList/>
   </div>

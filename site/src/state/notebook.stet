@@ -24,3 +24,6 @@ pub fn save(session: Session) {
   @records.set(session.id, session)
   put_sample_away()
 }
+
+pub fn find(id: Str) -> Session? { @records.all.get(id) }
+pub fn remove(id: Str) { @records.remove(id) }

@@ -1,0 +1,56 @@
+import test_tabs { css }
+import ../rules/fixtures { sweep }
+import ../rules/patches
+import ../steps { are_drawn, mark_by_keys, open_notebook, totals }
+
+with test_tabs
+
+fn three_sessions() -> List<Session> {
+  [
+    sweep("2027-01-31 23:30", [patches.at(10, 10)]),
+    Session { ..sweep("2027-02-27 04:30", [patches.at(17, 9)], faintest: 9.5), notes: "Mist" },
+    sweep("2027-02-27 04:00", [patches.at(18, 9), patches.at(18, 10)]),
+  ]
+}
+
+test "the log lists the newest first, and each month gets its own minutes once" {
+  tab = open_notebook(three_sessions())
+  expect tab.texts(css("tbody tr")) == [
+    "Feb 27, 2027 04:30–05:30 1 h 00 min 1 9.5 Hazy Mist",
+    "Feb 27, 2027 04:00–05:00 1 h 00 min 2 11.5 Deep",
+    "Jan 31, 2027 23:30–00:30 1 h 00 min 1 11.5 Deep",
+  ]
+  expect tab.texts(css(".months li"))[8..] == ["Dec", "0.5 h Jan", "2.0 h Feb", "Mar"]
+  expect tab.count(css(".months li:nth-child(10) [style*='16px']")) == 1
+}
+
+test "a correction replaces its session, and doesn't overlap itself" {
+  tab = open_notebook(three_sessions())
+  tab.click("Correct 2027-02-27 04:00–05:00")
+  expect are_drawn(tab, "marked", ["18h 0°", "18h +10°"])
+  expect tab.is_visible("It overlaps your log by 30 min, which will count once.")
+  expect tab.is_disabled("Correct 2027-01-31 23:30–00:30")
+  mark_by_keys(tab)
+  tab.type("From", "03:40")
+  tab.click("Save session")
+  expect totals(tab)[..2] == ["2 h 50 min", "3"]
+  expect are_drawn(tab, "age-fresh", ["18h 0°", "18h +10°", "19h 0°"])
+}
+
+test "a discarded correction changes nothing, and doesn't leak into the next session" {
+  tab = open_notebook(three_sessions())
+  tab.click("Correct 2027-02-27 04:30–05:30")
+  tab.type("Faintest stars", "13")
+  tab.click("Discard")
+  tab.click("Log a session")
+  expect tab.value("Faintest stars") == "" and are_drawn(tab, "marked", [])
+  expect are_drawn(tab, "hazy", ["17h 0°"])
+}
+
+test "a deletion can be undone" {
+  tab = open_notebook(three_sessions())
+  tab.click("Delete 2027-02-27 04:00–05:00")
+  expect totals(tab)[..2] == ["2 h 00 min", "2"] and are_drawn(tab, "age-fresh", [])
+  tab.click("Undo")
+  expect totals(tab)[..2] == ["2 h 30 min", "3"]
+}
