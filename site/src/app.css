@@ -1,7 +1,4 @@
 .page { max-width: 92rem; margin-inline: auto; padding: 0 clamp(0.75rem, 2.5vw, 2rem) 3rem; background: none }
-header { padding-block: 0.8rem; border-bottom: 1px solid var(--border) }
-h1 { display: flex; align-items: center; gap: 0.6rem; margin-inline-end: auto; font-size: 1.3rem; font-weight: 400 }
-h1 img { width: 1.9rem }
 main { display: grid; grid-template-columns: minmax(0, 1fr); gap: 1rem; padding-top: 1rem }
 
 .summary { display: flex; flex-wrap: wrap; align-items: center; justify-content: space-between; gap: 1rem 3rem }

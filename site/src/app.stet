@@ -1,5 +1,6 @@
-import icons { Icon }
+import site
 import widgets/toasts
+import widgets/tooltips
 import ./state/editor
 import ./state/notebook
 import ./views/logbook { Logbook }
@@ -7,22 +8,15 @@ import ./views/morning_bar { MorningBar }
 import ./views/plan_panel { PlanPanel }
 import ./views/session_form { SessionForm }
 import ./views/sky_chart { SkyChart }
+import ./views/top_bar { TopBar }
 import ./views/totals { Totals }
 import ./views/watch_lists { WatchLists }
 
-fn log_session() {
-  editor.open_new()
-  Window.focus("chart")
-}
+const config = site.Config { permissions: [:feature(:geolocation)] }
 
 view Page() {
   <div class="page dark">
-    <header class="row">
-      <h1><img src="/comet.svg" alt=""/>"Comet Sweep Notebook"</h1>
-      <button class="primary" disabled={editor.is_open} on.click={log_session()}>
-        <Icon name={icons.pencil_line}/>"Log a session"
-      </button>
-    </header>
+    <TopBar/>
     <main>
       if notebook.is_sample { <SampleNotice/> }
       <div class="summary"><MorningBar/><Totals/></div>
@@ -37,6 +31,7 @@ view Page() {
       <WatchLists/>
       <Logbook/>
     </main>
+    <tooltips.Tooltips/>
     <toasts.ToastList/>
   </div>
 }

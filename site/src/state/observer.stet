@@ -6,3 +6,5 @@ live saved = storage.slot("settings", usual)
 
 pub live chosen: Settings = @saved.value
 pub live place = @chosen.place
+
+pub fn choose(changed: Settings) { @saved.set(changed) }

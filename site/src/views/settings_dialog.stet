@@ -1,0 +1,115 @@
+import browser
+import icons { Icon }
+import locale
+import text_search
+import widgets/combobox { Combobox }
+import widgets/dialog { Dialog }
+import ../rules/settings { Settings }
+import ../rules/towns { Town }
+import ../state/observer
+import ../state/site_clock
+
+pub view SettingsDialog(on.close) {
+  var typed = observer.chosen
+  live is_zone_known = site_clock.is_known_zone(@typed.zone)
+
+  fn save() {
+    if not @is_zone_known { return Window.focus("zone") }
+    if @typed.site_name.is_blank() { @typed.site_name = "My site" }
+    observer.choose(@typed)
+    on.close()
+  }
+
+  <Dialog aria-label="Site and habits" on.close={on.close()}>
+    <form on.submit={save()}>
+      <h2>"Your site"</h2>
+      <SiteFields typed={edit @typed}/>
+      if not @is_zone_known {
+        <p class="danger" role="alert">"Name a time zone such as Asia/Tokyo."</p>
+      }
+      <h2>"How you sweep"</h2>
+      <HabitFields typed={edit @typed}/>
+      <footer>
+        <button class="primary">"Save settings"</button>
+        <button type="button" class="ghost" on.click={on.close()}>"Cancel"</button>
+      </footer>
+    </form>
+  </Dialog>
+}
+
+view SiteFields(edit typed: Settings) {
+  var is_refused = false
+  live matches = Town.all.filter(town => text_search.contains(town.label, @typed.site_name))
+
+  fn move_to(name: Str, latitude: F64, longitude: F64, zone: Str) {
+    (@typed.site_name, @typed.zone) = (name, zone)
+    @typed.place.latitude = latitude.round_to(2)
+    @typed.place.longitude = longitude.round_to(2)
+  }
+
+  fn locate() {
+    @is_refused = false
+    found = await navigator.geolocation.current_position() catch _ {
+      @is_refused = true
+      return
+    }
+
+    move_to("My site", found.coords.latitude, found.coords.longitude, locale.zone_name() else "UTC")
+  }
+
+  <div class="pair">
+    <Combobox
+      aria-label="Site name"
+      placeholder="A town, or any name"
+      text={@typed.site_name}
+      options={@matches}
+      on.input={@typed.site_name = value}
+      on.pick={move_to(value.label, value.latitude, value.longitude, value.zone)}
+    >
+      view row(town) { {town.label} }
+    </Combobox>
+    <button type="button" on.click={await locate()}>
+      <Icon name={icons.locate_fixed}/>"Find me"
+    </button>
+    if @is_refused {
+      <small class="danger" role="alert">
+        "This device wouldn't say where it is. Type it in below."
+      </small>
+    }
+  </div>
+  <div class="pair">
+    <label>"Latitude, ° north" <input required value={edit @typed.place.latitude}/></label>
+    <label>"Longitude, ° east" <input required value={edit @typed.place.longitude}/></label>
+    <small class="muted">"South and west are negative."</small>
+  </div>
+  <div class="pair">
+    <label>"Time zone" <input id="zone" value={edit @typed.zone}/></label>
+    <label>
+      "Horizon height, °" <input required inputmode="numeric" value={edit @typed.place.horizon}/>
+    </label>
+  </div>
+}
+
+view HabitFields(edit typed: Settings) {
+  <div class="pair">
+    <label>
+      "Patches a morning" <input required inputmode="numeric" value={edit @typed.pace.patch_count}/>
+    </label>
+    <label>
+      "Minutes a patch" <input required inputmode="numeric" value={edit @typed.pace.minutes_each}/>
+    </label>
+  </div>
+  <div class="pair">
+    <label>
+      "Sun below horizon, °"
+      <input required inputmode="numeric" value={edit @typed.place.sun_depth}/>
+    </label>
+    <label>
+      "Deep magnitude" <input required inputmode="decimal" value={edit @typed.deep_limit}/>
+    </label>
+    <small class="muted">
+      "The sky is fully dark with the Sun 18° down. A sweep is deep if it reaches stars of this "
+      "magnitude. Sessions that you've logged keep the standard that they had."
+    </small>
+  </div>
+}
