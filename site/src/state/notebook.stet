@@ -22,7 +22,7 @@ pub fn put_sample_away() { @has_begun.set(true) }
 
 pub fn save(session: Session) {
   @records.set(session.id, session)
-  put_sample_away()
+  if not @has_begun.value { put_sample_away() }
 }
 
 pub fn find(id: Str) -> Session? { @records.all.get(id) }

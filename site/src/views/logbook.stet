@@ -1,13 +1,14 @@
+import extra/data_table { DataTable, Query, column }
 import fields
 import icons { Icon }
 import locale
 import time { Date }
-import extra/data_table { DataTable, Query, column }
 import widgets/toasts
 import ../rules/sessions { Depth, Magnitude, Session }
 import ../state/editor
 import ../state/notebook
 import ../state/site_clock
+import ./backup_buttons { BackupButtons }
 import ./monthly_hours { MonthlyHours }
 import ./words
 
@@ -74,7 +75,7 @@ pub view Logbook() {
   )
 
   <section class="panel" aria-label="Logbook">
-    <h2>"Logbook"</h2>
+    <div class="row"><h2>"Logbook"</h2><BackupButtons/></div>
     if @rows.is_empty() {
       <p class="empty">
         "Nothing is logged yet. After your next sweep, drag over the patches that you covered."

@@ -1,0 +1,42 @@
+import browser
+import icons { Icon }
+import json
+import uploads { FileButton }
+import widgets/toasts
+import ../rules/backup { Backup }
+import ../state/notebook
+import ../state/observer
+import ../state/site_clock
+
+fn download() {
+  text = json.encode(Backup { settings: observer.chosen, sessions: notebook.own })
+  Files.download(File([text], "comet-sweeps-{site_clock.date_of(site_clock.now)}.json"))
+}
+
+action restore(file: File) {
+  queue if running
+
+  text = await Files.read_text(file)
+  found = json.try_decode<Backup>(text else "") else return toasts.show(
+    "That isn't a backup of this notebook, so nothing was changed.",
+    kind: :error,
+  )
+  missing = found.missing_from(notebook.own)
+  for session in missing { notebook.save(session) }
+  if not observer.has_chosen { observer.choose(found.settings) }
+  toasts.show("Added {missing.size.with_noun("session", "sessions")} from the backup.")
+}
+
+pub view BackupButtons() {
+  <button class="ghost small end" disabled={notebook.own.is_empty()} on.click={download()}>
+    <Icon name={icons.download}/>"Back up"
+  </button>
+  <FileButton
+    class="ghost small"
+    accept=".json"
+    multiple={false}
+    on.files={for file in value { restore(file) }}
+  >
+    <Icon name={icons.upload}/>"Restore"
+  </FileButton>
+}
