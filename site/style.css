@@ -38,3 +38,7 @@ h1, h2 { font-family: var(--font-heading) }
 
 .pair { display: grid; grid-template-columns: repeat(2, minmax(0, 1fr)); align-items: start; gap: 0.3rem 0.75rem }
 .pair > small { grid-column: 1 / -1 }
+
+/* Dialogs and popovers are drawn above the page, where its filter doesn't reach them. */
+body:has(#red-light[aria-pressed="true"]) { background: black }
+body:has(#red-light[aria-pressed="true"]) :is(.page, dialog, [popover]) { filter: url(#only-red) }

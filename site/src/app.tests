@@ -28,3 +28,10 @@ test "the Sun is drawn at 22h 50m and −7.5°" {
   expect tab.attribute(css(".hour", text: "22h"), "x") == "320"
   expect tab.attribute(css("#chart .sun"), "transform") == "translate(287 273)"
 }
+
+test "the red light is still on after a reload" {
+  tab = open_tab("/")
+  tab.click("Red light")
+  tab.reload()
+  expect tab.attribute("Red light", "aria-pressed") == "true"
+}

@@ -1,6 +1,7 @@
 import icons { Icon }
 import ../state/editor
 import ../state/observer
+import ./red_light { RedLightButton }
 import ./settings_dialog { SettingsDialog }
 
 fn log_session() {
@@ -26,6 +27,7 @@ pub view TopBar() {
         "{@latitude.abs().to_fixed(1)}°{if @latitude < 0.0 { "S" } else { "N" }}"
       </span>
     </button>
+    <RedLightButton/>
     <button class="primary" disabled={editor.is_open} on.click={log_session()}>
       <Icon name={icons.pencil_line}/>"Log a session"
     </button>
