@@ -24,6 +24,7 @@ body { background: radial-gradient(70rem 24rem at 20% 0, #18224a, transparent) n
 h1, h2 { font-family: var(--font-heading) }
 
 .panel {
+  --background: var(--card);
   display: grid;
   grid-template-columns: minmax(0, 1fr);
   align-content: start;
@@ -37,6 +38,7 @@ h1, h2 { font-family: var(--font-heading) }
 .panel h2 { font-size: 1.25rem; font-weight: 400 }
 
 .pair { display: grid; grid-template-columns: repeat(2, minmax(0, 1fr)); align-items: start; gap: 0.3rem 0.75rem }
+.pair input { width: 100% }
 .pair > small { grid-column: 1 / -1 }
 
 /* Dialogs and popovers are drawn above the page, where its filter doesn't reach them. */

@@ -35,3 +35,11 @@ test "the red light is still on after a reload" {
   tab.reload()
   expect tab.attribute("Red light", "aria-pressed") == "true"
 }
+
+test "the page fits a phone, with and without the form" {
+  tab = open_tab("/")
+  tab.resize(360, 740)
+  expect not tab.overflows_horizontally(css("html"))
+  tab.click("Log a session")
+  expect not tab.overflows_horizontally(css("html"))
+}

@@ -9,7 +9,10 @@ pub Backup is Json { is_saved = true }
 // The sessions to add to a log when this is restored.
 pub fn Backup.missing_from(self, log: [Session]) -> List<Session> {
   // An old backup never overwrites a session, which may have been corrected since.
-  claim every added in result { @sessions.has(added) and log.all(kept => kept.id != added.id) }
+  claim every added in result {
+    @sessions.has(added) and log.all(kept => kept.id != added.id)
+  }
+
   claim every saved in @sessions { result.has(saved) or log.any(kept => kept.id == saved.id) }
 
   known = Set.of(log.map(session => session.id))

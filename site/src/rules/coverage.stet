@@ -10,7 +10,7 @@ pub table Age | label: Str {
   recent      | "a month"
   aging       | "3 months"
   stale       | "longer"
-  unswept     | "never swept"
+  unswept     | "never"
 }
 
 pub fn age_of(days_unseen: Int?) -> Age {

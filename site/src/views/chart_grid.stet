@@ -92,7 +92,7 @@ pub view ChartGrid(frame: Frame) {
       <Ground frame={frame} time={outlook.shown_time}/>
       <SunAndMoon frame={frame} time={outlook.shown_time}/>
       <EmergingPatches frame={frame}/>
-      for patch in brush.marked key patch.name() {
+      for i, patch in brush.marked key i {
         <PatchBox frame={frame} patch={patch} inset={1.0} class="marked"/>
       }
       <Route frame={frame}/>

@@ -40,5 +40,5 @@ test "pointing at a patch tells its history, however the chart is turned" {
   tab.click("Turn the chart east")
   point(tab, spot(15, 30))
   expect tab.texts(css(".readout > *"))
-    == ["18h +30°, near Vega", "Unseen for 20 days, but for a hazy look on Feb 25, 2027."]
+    == ["18h +30°, near Vega", "Unseen for 20 days. You had a hazy look on Feb 25, 2027."]
 }

@@ -1,8 +1,8 @@
-import extra/data_table { DataTable, Query, column }
 import fields
 import icons { Icon }
 import locale
 import time { Date }
+import extra/data_table { DataTable, Query, column }
 import widgets/toasts
 import ../rules/sessions { Depth, Magnitude, Session }
 import ../state/editor

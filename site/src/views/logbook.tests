@@ -20,7 +20,7 @@ test "the log lists the newest first, and each month gets its own minutes once" 
     "Feb 27, 2027 04:00–05:00 1 h 00 min 2 11.5 Deep",
     "Jan 31, 2027 23:30–00:30 1 h 00 min 1 11.5 Deep",
   ]
-  expect tab.texts(css(".months li"))[8..] == ["Dec", "0.5 h Jan", "2.0 h Feb", "Mar"]
+  expect tab.texts(css(".months li"))[8..] == ["Dec", "0.5 Jan", "2.0 Feb", "Mar"]
   expect tab.count(css(".months li:nth-child(10) [style*='16px']")) == 1
 }
 

@@ -22,10 +22,11 @@ pub view MonthlyHours() {
   live bars = @months.filter_map(month => bar_for(try month))
   live tallest = max(@bars.map(bar => bar.minutes).max() else 0, 1)
 
-  <ol class="months" aria-label="Hours searched in each month">
+  <p id="months-title" class="muted">"Hours searched in each month"</p>
+  <ol class="months" aria-labelledby="months-title">
     for i, bar in @bars key i {
       <li>
-        if bar.minutes > 0 { <span>"{(F64(bar.minutes) / 60.0).to_fixed(1)} h"</span> }
+        if bar.minutes > 0 { <span>{(F64(bar.minutes) / 60.0).to_fixed(1)}</span> }
         <div style.height="{bar.minutes * 64 / @tallest}px"></div>
         <span class="muted">{locale.month_name(bar.month.month, short: true)}</span>
       </li>

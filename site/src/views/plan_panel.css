@@ -1,4 +1,4 @@
-ol { max-height: 21rem; overflow-y: auto; margin: 0 -0.4rem; padding: 2px; list-style: none }
+ol { max-height: 19.6rem; overflow-y: auto; margin: 0 -0.4rem; padding: 2px; list-style: none }
 li { margin: 0 }
 
 button {

@@ -18,7 +18,7 @@ test "the plan ends on the unswept patches that can be seen, in the list and on 
   tab = open_notebook([all_but_three()])
   rows = tab.texts(css(".plan li"))
   expect rows[0].starts_with("1 03:55") and rows[..7].all(row => row.ends_with("Unseen for 1 day"))
-  expect rows[7..] == ["8 05:05 19h 0° Never swept", "9 05:15 20h 0° Out of the twilight"]
+  expect rows[7..] == ["8 05:05 19h 0° No deep sweep yet", "9 05:15 20h 0° Out of the twilight"]
   expect tab.attribute(css("#chart .marker.shown"), "transform") == "translate(380 238)"
   tab.click(css(".plan li:nth-child(8) button"))
   expect tab.attribute(css("#chart .marker.shown"), "transform") == "translate(420 238)"

@@ -39,7 +39,13 @@ pub view SettingsDialog(on.close) {
 
 view SiteFields(edit typed: Settings) {
   var is_refused = false
-  live matches = Town.all.filter(town => text_search.contains(town.label, @typed.site_name))
+  live search: Text = if @typed.site_name == observer.chosen.site_name {
+    ""
+  } else {
+    @typed.site_name
+  }
+
+  live matches = Town.all.filter(town => text_search.contains(town.label, @search))
 
   fn move_to(name: Str, latitude: F64, longitude: F64, zone: Str) {
     (@typed.site_name, @typed.zone) = (name, zone)
@@ -58,16 +64,18 @@ view SiteFields(edit typed: Settings) {
   }
 
   <div class="pair">
-    <Combobox
-      aria-label="Site name"
-      placeholder="A town, or any name"
-      text={@typed.site_name}
-      options={@matches}
-      on.input={@typed.site_name = value}
-      on.pick={move_to(value.label, value.latitude, value.longitude, value.zone)}
-    >
-      view row(town) { {town.label} }
-    </Combobox>
+    <div>
+      <Combobox
+        aria-label="Site name"
+        placeholder="A town, or any name"
+        text={@typed.site_name}
+        options={@matches}
+        on.input={@typed.site_name = value}
+        on.pick={move_to(value.label, value.latitude, value.longitude, value.zone)}
+      >
+        view row(town) { {town.label} }
+      </Combobox>
+    </div>
     <button type="button" on.click={await locate()}>
       <Icon name={icons.locate_fixed}/>"Find me"
     </button>

@@ -82,5 +82,5 @@ view Readout() {
 fn history(patch: Patch) -> Text {
   unseen = words.unseen(outlook.swept.days_unseen(patch))
   hazy_look = outlook.swept.hazy_look(patch) else return "{unseen}."
-  "{unseen}, but for a hazy look on {words.date(hazy_look)}."
+  "{unseen}. You had a hazy look on {words.date(hazy_look)}."
 }

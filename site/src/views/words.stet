@@ -19,7 +19,7 @@ pub fn date(time: Minute) -> Text { locale.date(site_clock.date_of(time)) }
 pub fn landmark(patch: Patch) -> Text { "near {stars.landmark(patch.center())}" }
 
 pub fn unseen(days_unseen: Int?) -> Text {
-  count = days_unseen else return "Never swept"
+  count = days_unseen else return "No deep sweep yet"
   if count == 0 { "Freshly swept" } else { "Unseen for {days(count)}" }
 }
 
