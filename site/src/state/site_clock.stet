@@ -15,7 +15,7 @@ pub live zone: Text = if is_known_zone(observer.chosen.zone) { observer.chosen.z
 
 task keep_time {
   loop {
-    await sleep(20s)
+    await sleep(1m - Duration.from_ms(Clock.now().ms().floor_mod(ms_per_minute)))
     @now = read()
   }
 }

@@ -1,8 +1,10 @@
 import test_tabs { BrowserTab, css, open_tab }
 import ../rules/fixtures { sweep }
 import ../rules/settings
-import ../steps { open_notebook, totals }
-import ../rules/sessions
+import ../steps { mark_by_keys, open_notebook, totals }
+import ../rules/sessions { Session }
+import ../rules/spans { Span }
+import ../rules/patches
 
 with test_tabs
 
@@ -26,7 +28,7 @@ test "a backup carries the sessions and the site to another browser" {
 
 test "restoring adds what's missing, and leaves the rest as it is" {
   kept = sweep("2027-02-27 04:00", [])
-  tab = open_notebook([sessions.Session { ..kept, notes: "Corrected" }])
+  tab = open_notebook([Session { ..kept, notes: "Corrected" }])
   older = Backup { settings: settings.usual, sessions: [kept, sweep("2027-02-28 04:00", [])] }
   choose_file(tab, json.encode(older))
   expect tab.is_visible("Added 1 session from the backup.") and tab.is_visible("Corrected")
@@ -45,4 +47,24 @@ test "a damaged file changes nothing" {
   )
   expect tab.is_visible("That isn't a backup of this notebook, so nothing was changed.")
   expect totals(tab)[1] == "0"
+}
+
+test "thirty years of sessions can be restored, and added to" {
+  set_time_limit(3m)
+
+  last = sweep("2027-02-28 04:00", patches.all[200..212])
+  lifetime = List.filled_by(3650, i => {
+    start = last.span.start - i * 3 * 1440
+    Session { ..last, id: "{i}", span: Span { start, end: start + 60 } }
+  })
+
+  tab = open_tab("/")
+  choose_file(tab, json.encode(Backup { settings: settings.usual, sessions: lifetime }))
+  expect totals(tab)[..2] == ["3,650 h 00 min", "3,650"]
+  tab.reload()
+  tab.click("Morning after")
+  mark_by_keys(tab)
+  tab.type("Faintest stars", "12")
+  tab.click("Save session")
+  expect totals(tab)[..2] == ["3,651 h 30 min", "3,651"]
 }

@@ -27,6 +27,8 @@ test "the plan ends on the unswept patches that can be seen, in the list and on 
 }
 
 test "during the session the plan follows the clock, and ticks off what's logged as deep" {
+  set_time_limit(2m)
+
   tab = open_notebook([all_but_three()])
   order = tab.texts(css(".plan li strong"))
   wait(11h + 13m)
