@@ -5,6 +5,7 @@ import ./mornings { Morning }
 import ./observatory { Observatory }
 import ./patches { Patch }
 import ./priority
+import ./sessions { Session }
 import ./spans { Span }
 
 pub type PatchCount = Int where 1 <= it <= 24, "Enter from 1 to 24 patches."
@@ -16,6 +17,12 @@ pub data Stop { patch: Patch, span: Span }
 
 // What's known of the sky so far, which decides what's worth a look.
 pub data History { coverage: Coverage, emerging: List<Patch> }
+
+// The morning's own sessions are left out, so that logging one doesn't reshuffle its plan.
+pub fn History.before(morning: Morning, log: [Session], place: Observatory, pace: Pace) -> History {
+  out = mornings.emergences(place, morning, pace.minutes_each).filter(it => it.is_out())
+  History { coverage: Coverage(log, morning.midnight), emerging: out.map(it => it.patch) }
+}
 
 // The plan is filled backward from dawn, because the patches nearest the Sun are only up at the
 // very end, while the rest can be swept at any time.

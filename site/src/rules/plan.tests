@@ -1,14 +1,11 @@
 import ./fixtures { japan, kochi, sweep }
-import ./sessions { Session }
 import ./sky
 
 const usual_pace = Pace { patch_count: 9, minutes_each: 10 }
 
 fn plan_for(date: Str, log: [Session], place: Observatory = kochi) -> List<Stop> {
   morning = Morning(place, japan("{date} 00:00"))
-  out = mornings.emergences(place, morning, 10).filter(emerged => emerged.is_out())
-  history = History { coverage: Coverage(log, morning.end()), emerging: out.map(it => it.patch) }
-  suggest(place, morning, usual_pace, history)
+  suggest(place, morning, usual_pace, History.before(morning, log, place, usual_pace))
 }
 
 fn patches_for(date: Str, log: [Session]) -> List<Patch> {

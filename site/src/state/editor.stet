@@ -1,11 +1,14 @@
 // The session that's being logged or corrected.
 import page
 import ../rules/draft { Draft, Mistake, Times }
+import ../rules/mornings { Morning }
+import ../rules/patches { Patch }
 import ../rules/sessions { Magnitude, Session }
 import ../rules/spans { Span }
 import ./brush
 import ./notebook
 import ./observer
+import ./outlook
 import ./site_clock
 
 // What the form starts with. It's none while the form is closed.
@@ -46,6 +49,15 @@ pub fn save(session: Session) {
 
 pub fn read(typed: Draft) -> Session {
   typed.to_session(span_of(typed.times), brush.marked, @deep_limit)
+}
+
+// By the time a session is logged, the page has moved on to the next morning's plan.
+pub fn suggested_during(times: Times) -> List<Patch> {
+  span = span_of(times)
+  stops = outlook.plan_for(Morning(observer.place, span.end))
+  stops
+    .filter(stop => span.start < stop.span.end and stop.span.start < span.end)
+    .map(it => it.patch)
 }
 
 // A session of the usual length, which is either ending now or ended at the last dawn.

@@ -30,13 +30,7 @@ live last_turn = Span {
 
 pub live in_reach = patches.all.filter(it => plan.is_observable(observer.place, it, @last_turn))
 
-// The plan leaves out the morning's own sessions, so that logging one doesn't reshuffle the rest.
-live history = History {
-  coverage: Coverage(notebook.shown, @morning.midnight),
-  emerging: @emerging,
-}
-
-pub live stops = plan.suggest(observer.place, @morning, observer.chosen.pace, @history)
+pub live stops = plan_for(@morning)
 
 // Unless a stop is picked, the page follows the clock, and otherwise shows the sky nearest dawn.
 pub live shown_stop: Stop? = @stops.first_where(stop => @picked == stop)
@@ -44,6 +38,11 @@ pub live shown_stop: Stop? = @stops.first_where(stop => @picked == stop)
   else @stops.last()
 
 pub live shown_time: Minute = @shown_stop?.span.start else @morning.end()
+
+pub fn plan_for(chosen: mornings.Morning) -> List<Stop> {
+  (place, pace) = (observer.place, observer.chosen.pace)
+  plan.suggest(place, chosen, pace, History.before(chosen, notebook.shown, place, pace))
+}
 
 pub fn show(stop: Stop) { @picked = stop }
 

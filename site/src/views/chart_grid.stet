@@ -95,7 +95,8 @@ pub view ChartGrid(frame: Frame) {
       for i, patch in brush.marked key i {
         <PatchBox frame={frame} patch={patch} inset={1.0} class="marked"/>
       }
-      <Route frame={frame}/>
+      // The next morning's route could be mistaken for the one that's being logged.
+      if not editor.is_open { <Route frame={frame}/> }
       if brush.pointed is some(patch) { <PatchBox frame={frame} patch={patch} class="pointed"/> }
     </g>
   </svg>

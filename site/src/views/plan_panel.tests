@@ -2,7 +2,7 @@ import test_tabs { css, wait }
 import ../rules/fixtures { sweep }
 import ../rules/patches
 import ../rules/sessions { Session }
-import ../steps { fill_session, mark_by_keys, open_notebook }
+import ../steps { are_drawn, fill_session, mark_by_keys, open_notebook }
 
 with test_tabs
 
@@ -48,4 +48,18 @@ test "the view from the site says where to point, and draws the patch there" {
 
   // 180 − 180 × tan(18.72° / 2) / tan(55° / 2) is 123.
   expect tab.attribute(css("#outdoors .marker.shown"), "transform") == "translate(180 123)"
+}
+
+test "after dawn, the part of the plan that was followed can be marked in one click" {
+  set_time_limit(2m)
+
+  tab = open_notebook([all_but_three()])
+  wait(12h)
+  tab.click("Log a session")
+  fill_session(tab, "2027-03-02", "01:00", "02:00", "12")
+  tab.click("mark what was suggested")
+  expect tab.is_visible("Nothing was suggested between those times.")
+  fill_session(tab, "2027-03-02", "05:05", "05:25", "12")
+  tab.click("mark what was suggested")
+  expect are_drawn(tab, "marked", ["19h 0°", "20h 0°"])
 }

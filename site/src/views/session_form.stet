@@ -1,5 +1,5 @@
 import widgets/toasts
-import ../rules/draft { Draft, Mistake }
+import ../rules/draft { Draft, Mistake, Times }
 import ../rules/sessions { Session }
 import ../state/brush
 import ../state/editor
@@ -32,7 +32,7 @@ pub view SessionForm(opened: Draft) {
     <h2>
       if editor.original is none { "New session" } else { "Correct this session" }
     </h2>
-    <Marks/>
+    <Marks times={@typed.times}/>
     <label>
       "Date it began" <input id="session-date" type="date" value={edit @typed.times.date}/>
     </label>
@@ -67,10 +67,20 @@ pub view SessionForm(opened: Draft) {
   </form>
 }
 
-view Marks() {
+view Marks(times: Times) {
+  fn mark_suggested() {
+    suggested = editor.suggested_during(times) catch mistake { return toasts.show(mistake.advice) }
+    if suggested.is_empty() { toasts.show("Nothing was suggested between those times.") }
+    brush.mark_only(suggested)
+  }
+
   <p class="marks">
     if brush.marked.is_empty() {
-      "Drag over the chart to mark what you covered."
+      "Drag over the chart, or "
+      <button type="button" class="link" on.click={mark_suggested()}>
+        "mark what was suggested"
+      </button>
+      " for the times below."
     } else {
       "{words.patch_count(brush.marked.size)} marked. Drag from a mark to rub out."
     }
