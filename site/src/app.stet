@@ -19,6 +19,11 @@ view Page() {
     <TopBar/>
     <main>
       if notebook.is_sample { <SampleNotice/> }
+      if notebook.is_incomplete {
+        <p class="notice" role="alert">
+          "Some saved sessions couldn't be read, so they're missing from the chart and the totals."
+        </p>
+      }
       <div class="summary"><MorningBar/><Totals/></div>
       <div class="desk">
         <SkyChart/>

@@ -43,3 +43,17 @@ test "the page fits a phone, with and without the form" {
   tab.click("Log a session")
   expect not tab.overflows_horizontally(css("html"))
 }
+
+test "a damaged session isn't dropped in silence" {
+  tab = open_tab("/")
+  expect tab.count(css(".notice[role=alert]")) == 0
+  tab.store_file("sessions/damaged", `{"id":`.bytes)
+  tab.reload()
+  expect tab.count(css(".notice[role=alert]")) == 1
+}
+
+test "random use never breaks the page" {
+  set_time_limit(3m)
+
+  open_tab("/").run_random_steps(120)
+}

@@ -1,6 +1,6 @@
 // The morning that's being planned, and what follows from it.
 import ../rules/coverage { Coverage }
-import ../rules/mornings
+import ../rules/mornings { Morning }
 import ../rules/patches
 import ../rules/plan { History, Stop }
 import ../rules/spans { Minute, Span }
@@ -39,7 +39,7 @@ pub live shown_stop: Stop? = @stops.first_where(stop => @picked == stop)
 
 pub live shown_time: Minute = @shown_stop?.span.start else @morning.end()
 
-pub fn plan_for(chosen: mornings.Morning) -> List<Stop> {
+pub fn plan_for(chosen: Morning) -> List<Stop> {
   (place, pace) = (observer.place, observer.chosen.pace)
   plan.suggest(place, chosen, pace, History.before(chosen, notebook.shown, place, pace))
 }

@@ -82,6 +82,7 @@ pub view ChartGrid(frame: Frame) {
     on.pointerup={if @drag?.pointer == event.id { finish() }}
     on.pointercancel={interrupt()}
     on.pointerleave={if not event.touch { brush.point_at(none) }}
+    on.blur={if @drag is not none { finish() }}
     on.keydown={press_key(event)}
   >
     <clipPath id="grid"><rect width={frame.width()} height={chart.height}/></clipPath>

@@ -42,3 +42,12 @@ test "pointing at a patch tells its history, however the chart is turned" {
   expect tab.texts(css(".readout > *"))
     == ["18h +30°, near Vega", "Unseen for 20 days. You had a hazy look on Feb 25, 2027."]
 }
+
+test "a drag ends when the chart loses the focus" {
+  tab = open_notebook([])
+  point(tab, spot(15, 0))
+  tab.pointer_down()
+  tab.focus("Morning after")
+  point(tab, spot(12, 0))
+  expect are_drawn(tab, "marked", ["15h 0°"])
+}

@@ -1,6 +1,8 @@
+import json
 import test_tabs { css }
 import ../rules/fixtures { sweep }
 import ../rules/patches
+import ../rules/settings { Settings }
 import ../steps { are_drawn, mark_by_keys, open_notebook, totals }
 
 with test_tabs
@@ -53,4 +55,14 @@ test "a deletion can be undone" {
   expect totals(tab)[..2] == ["2 h 00 min", "2"] and are_drawn(tab, "age-fresh", [])
   tab.click("Undo")
   expect totals(tab)[..2] == ["2 h 30 min", "3"]
+}
+
+test "correcting a session in the hour that the clocks repeat leaves its length alone" {
+  // In Paris this runs from 02:30 summer time to 02:30 winter time.
+  tab = open_notebook([sweep("2026-10-25 09:30", [patches.at(5, 9)])])
+  tab.store(:local, "settings", json.encode(Settings { ..settings.usual, zone: "Europe/Paris" }))
+  tab.click("Correct 2026-10-25 02:30–02:30")
+  tab.type("Notes", "Frost")
+  tab.click("Save session")
+  expect tab.is_visible(css("td", text: "Frost")) and totals(tab)[0] == "1 h 00 min"
 }
