@@ -33,6 +33,8 @@ pub fn Session.depth(self) -> Depth {
 }
 
 pub fn minutes_searched(sessions: [Session], period: Span) -> Int {
+  claim result == spans.count_covered(sessions.map(it => it.span), period.start, period.end)
+
   spans.minutes_covered(sessions.map(session => session.span), period)
 }
 

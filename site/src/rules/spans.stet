@@ -18,7 +18,7 @@ spec fn is_covered(spans: [Span], minute: Int) -> Bool {
 }
 
 // This visits each minute once, so it can't count any of them twice.
-spec fn count_covered(spans: [Span], from: Int, to: Int) -> Int {
+pub spec fn count_covered(spans: [Span], from: Int, to: Int) -> Int {
   decreases max(to - from, 0)
 
   if to <= from { return 0 }
