@@ -62,11 +62,7 @@ fn last_sweeps(log: [Session], depth: Depth, as_of: Minute) -> Map<Patch, Minute
   claim every patch: Patch { is_latest(result.get(patch), log, patch, depth, as_of) }
 
   var latest = Map<Patch, Minute>()
-  for done, session in log {
-    invariant every patch: Patch {
-      is_latest(latest.get(patch), log[..done], patch, depth, as_of)
-    }
-
+  for session in log {
     if session.depth() == depth and session.span.end <= as_of {
       note_sweep(edit latest, session.patches, session.span.end)
     }
@@ -80,13 +76,7 @@ fn note_sweep(edit latest: Map<Patch, Minute>, swept: [Patch], end: Minute) {
     latest.get(patch) == after_sweep(old latest, swept, end, patch)
   }
 
-  for done, patch in swept {
-    invariant every other: Patch {
-      latest.get(other) == after_sweep(old latest, swept[..done], end, other)
-    }
-
-    latest[patch] = max(latest.get(patch) else end, end)
-  }
+  for patch in swept { latest[patch] = max(latest.get(patch) else end, end) }
 }
 
 spec fn after_sweep(

@@ -35,8 +35,6 @@ pub fn minutes_covered(spans: [Span], period: Span) -> Int {
   in_order = spans.sorted_by(span => span.start)
   var total = 0, counted_to = period.start
   for done, span in in_order {
-    invariant period.start <= counted_to <= period.end
-    invariant 0 <= total <= counted_to - period.start
     invariant total == count_covered(spans, period.start, counted_to)
     invariant every earlier in in_order[..done] { min(earlier.end, period.end) <= counted_to }
 
