@@ -24,7 +24,6 @@ body { background: radial-gradient(70rem 24rem at 20% 0, #18224a, transparent) n
 h1, h2 { font-family: var(--font-heading) }
 
 .panel {
-  --background: var(--card);
   display: grid;
   grid-template-columns: minmax(0, 1fr);
   align-content: start;
@@ -35,6 +34,8 @@ h1, h2 { font-family: var(--font-heading) }
   background: var(--card);
 }
 
+.panel tr { --row-background: var(--card) }
+.panel th { background: var(--card) }
 .panel h2 { font-size: 1.25rem; font-weight: 400 }
 
 .pair { display: grid; grid-template-columns: repeat(2, minmax(0, 1fr)); align-items: start; gap: 0.3rem 0.75rem }

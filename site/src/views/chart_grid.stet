@@ -86,7 +86,6 @@ pub view ChartGrid(frame: Frame) {
     on.keydown={press_key(event)}
   >
     <clipPath id="grid"><rect width={frame.width()} height={chart.height}/></clipPath>
-    <Axes frame={frame}/>
     <g class="layers" clip-path="url(#grid)">
       <SweptPatches frame={frame}/>
       <Stars frame={frame}/>
@@ -100,5 +99,6 @@ pub view ChartGrid(frame: Frame) {
       if not editor.is_open { <Route frame={frame}/> }
       if brush.pointed is some(patch) { <PatchBox frame={frame} patch={patch} class="pointed"/> }
     </g>
+    <Axes frame={frame}/>
   </svg>
 }

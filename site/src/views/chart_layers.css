@@ -1,4 +1,5 @@
 text { font-size: 11px; fill: var(--muted-foreground) }
+.axes path { stroke: #9ca8c71c; pointer-events: none }
 .hour { text-anchor: middle }
 .degrees { text-anchor: end }
 

@@ -10,9 +10,11 @@ import ../state/observer
 pub view Axes(frame: Frame) {
   <g class="axes">
     for column, hour in frame.hours() key column {
+      <path d="M{F64(column + 1) * cell_width} 0v{chart.height}"/>
       <text class="hour" x={F64(column + 1) * cell_width} y="-7">"{hour}h"</text>
     }
     for band in 1..patches.band_count {
+      <path d="M0 {F64(band) * cell_height}h{frame.width()}"/>
       <text class="degrees" x="-6" y={chart.height - F64(band) * cell_height + 4.0}>
         {patches.declination_text(band * patches.degrees_per_band - 90)}
       </text>

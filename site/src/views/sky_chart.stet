@@ -3,6 +3,7 @@ import ../drawing/chart { Frame }
 import ../rules/patches { Patch }
 import ../rules/sky
 import ../state/brush
+import ../state/editor
 import ../state/outlook
 import ./chart_grid { ChartGrid }
 import ./coverage_layers { Legend }
@@ -25,7 +26,10 @@ pub view SkyChart() {
   var columns = columns_that_fit()
   var hours_turned = 0
   live sun_hour = patches.hour_of(sky.sun(outlook.morning.end()).ra)
-  live frame = Frame { middle_hour: @sun_hour - hours_from_sun + @hours_turned, columns: @columns }
+
+  // On a narrow chart, the middle moves east to keep the Sun in view.
+  live usual_middle = @sun_hour - min(hours_from_sun, @columns / 2 - 2)
+  live frame = Frame { middle_hour: @usual_middle + @hours_turned, columns: @columns }
 
   task fit_window {
     loop {
@@ -73,7 +77,13 @@ view Readout() {
       <h2>"Your swept sky"</h2>
       <p class="muted">
         <span class="for-mouse">"Drag over the patches that you covered to log a session."</span>
-        <span class="for-touch">"Tap a patch to see when you swept it."</span>
+        <span class="for-touch">
+          if editor.is_open {
+            "Drag over what you covered, and then fill in the form."
+          } else {
+            "Tap a patch to see when you swept it."
+          }
+        </span>
       </p>
     }
   </div>

@@ -1,4 +1,5 @@
-.lists { display: grid; grid-template-columns: repeat(auto-fit, minmax(min(21rem, 100%), 1fr)); gap: 1rem }
+.lists { display: flex; flex-wrap: wrap; gap: 1rem }
+section { flex: 1 1 21rem; min-width: 0 }
 ul { max-height: 13.6rem; overflow-y: auto; margin: 0 -0.4rem; padding: 2px; list-style: none }
 ul:empty { display: none }
 li { margin: 0 }

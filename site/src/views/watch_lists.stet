@@ -39,7 +39,8 @@ view LongestUnseen() {
         if outlook.in_reach.is_empty() {
           "No patch is up in a dark sky."
         } else {
-          "Of {words.patch_count(outlook.in_reach.size)} up at dawn, you've never swept {@unswept_count} deep."
+          "Still waiting for a first deep sweep: {@unswept_count} of the "
+          "{words.patch_count(outlook.in_reach.size)} up at dawn."
         }
       </p>
     </hgroup>

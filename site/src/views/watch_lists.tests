@@ -13,7 +13,7 @@ test "the longest unseen are those that are up, from the oldest deep sweep" {
   ])
   expect tab.texts(css("#unseen li"))
     == ["18h +30° near Vega Unseen for 60 days", "14h +10° near Arcturus Unseen for 10 days"]
-  expect tab.is_visible("Of 174 patches up at dawn, you've never swept 172 deep.")
+  expect tab.is_visible("Still waiting for a first deep sweep: 172 of the 174 patches up at dawn.")
 }
 
 // These dates were worked out by a separate program, with other formulas for the Sun.
