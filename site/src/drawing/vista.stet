@@ -66,3 +66,8 @@ test "the target is always in the picture" {
   at = Camera.facing(target).locate(target)
   expect at.x == width / 2.0 and 20.0 < at.y < ground
 }
+
+test "facing east, the south is to the right" {
+  expect Camera.facing(Compass.east.direction()).locate(Compass.southeast.direction()).x
+    > width / 2.0
+}

@@ -29,9 +29,13 @@ test "a backup carries the sessions and the site to another browser" {
 test "restoring adds what's missing, and leaves the rest as it is" {
   kept = sweep("2027-02-27 04:00", [])
   tab = open_notebook([Session { ..kept, notes: "Corrected" }])
+  tab.click(css("#site"))
+  tab.type("Site name", "Geisei")
+  tab.click("Save settings")
   older = Backup { settings: settings.usual, sessions: [kept, sweep("2027-02-28 04:00", [])] }
   choose_file(tab, json.encode(older))
   expect tab.is_visible("Added 1 session from the backup.") and tab.is_visible("Corrected")
+  expect tab.is_visible("Geisei")
 }
 
 test "a damaged file changes nothing" {

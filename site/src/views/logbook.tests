@@ -66,3 +66,10 @@ test "correcting a session in the hour that the clocks repeat leaves its length 
   tab.click("Save session")
   expect tab.is_visible(css("td", text: "Frost")) and totals(tab)[0] == "1 h 00 min"
 }
+
+test "correcting a session keeps its haze and its notes" {
+  tab = open_notebook([Session { ..three_sessions()[2], had_haze: true, notes: "Cirrus" }])
+  tab.click("Correct 2027-02-27 04:00–05:00")
+  tab.click("Save session")
+  expect tab.texts(css("tbody tr")) == ["Feb 27, 2027 04:00–05:00 1 h 00 min 2 11.5 Hazy Cirrus"]
+}

@@ -63,3 +63,9 @@ test "after dawn, the part of the plan that was followed can be marked in one cl
   tab.click("mark what was suggested")
   expect are_drawn(tab, "marked", ["19h 0°", "20h 0°"])
 }
+
+test "the chart's horizon is that of the stop that's shown" {
+  // At 05:15 it crosses 20h at −26.60°.
+  path = open_notebook([]).attribute(css("#chart .horizon"), "d") else ""
+  expect path.contains("L400.0 326.5L")
+}

@@ -92,3 +92,11 @@ test "a finger marks only while logging, and an interrupted touch marks nothing"
   tab.cancel_touch()
   expect are_drawn(tab, "marked", [])
 }
+
+test "a first session can't overlap the sample" {
+  tab = open_tab("/")
+  expect tab.has_text(css("tbody"), "Feb 28, 2027")
+  mark_by_keys(tab)
+  fill_session(tab, "2027-02-28", "04:30", "05:20", "12")
+  expect tab.texts(css(".verdict p")) == ["50 min. This counts as a deep sweep."]
+}
