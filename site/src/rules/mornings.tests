@@ -50,3 +50,24 @@ test "the next morning stays the same from one dawn until the next" {
 
   expect Morning.next(kochi, morning.end()) == morning.plus_days(kochi, 1)
 }
+
+test "between the polar circles, midnight is when the Sun is lowest, and dawn is the last dark minute" (
+  latitude: i8,
+  longitude: i16,
+  day: u16,
+) {
+  place = Observatory {
+    ..kochi,
+    latitude: F64(latitude % 67),
+    longitude: F64(longitude % 181),
+    sun_depth: each(12, 18),
+  }
+
+  morning = Morning(place, Int(day) * 1440)
+  (lowest, limit) = (place.sun_altitude(morning.midnight), -F64(place.sun_depth))
+  expect [-5, 5].all(minutes => lowest < place.sun_altitude(morning.midnight + minutes))
+  expect (morning.dawn is none) == (lowest > limit)
+  if morning.dawn is some(dawn) {
+    expect place.sun_altitude(dawn) <= limit < place.sun_altitude(dawn + 1)
+  }
+}

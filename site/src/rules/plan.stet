@@ -50,6 +50,15 @@ pub fn suggest(place: Observatory, morning: Morning, pace: Pace, history: Histor
     }
   }
 
+  // The order never starts before the middle of the night, or runs past dawn.
+  claim every stop in result {
+    morning.midnight <= stop.span.start and stop.span.end <= morning.end()
+  }
+
+  // It keeps to the observer's pace.
+  claim result.size <= pace.patch_count
+  claim every stop in result { stop.span.end - stop.span.start == pace.minutes_each }
+
   var stops = List<Stop>(), end = morning.end()
   for _ in 0..pace.patch_count {
     span = Span { start: end - pace.minutes_each, end }

@@ -3,9 +3,14 @@ import ./sky
 
 const usual_pace = Pace { patch_count: 9, minutes_each: 10 }
 
-fn plan_for(date: Str, log: [Session], place: Observatory = kochi) -> List<Stop> {
+fn plan_for(
+  date: Str,
+  log: [Session],
+  place: Observatory = kochi,
+  pace: Pace = usual_pace,
+) -> List<Stop> {
   morning = Morning(place, japan("{date} 00:00"))
-  suggest(place, morning, usual_pace, History.before(morning, log, place, usual_pace))
+  suggest(place, morning, pace, History.before(morning, log, place, pace))
 }
 
 fn patches_for(date: Str, log: [Session]) -> List<Patch> {
@@ -17,6 +22,13 @@ test "the plan fills the 90 minutes before dawn, in the east" {
   stops = plan_for("2027-01-09", [])
   expect stops.map(stop => dawn - stop.span.start) == [90, 80, 70, 60, 50, 40, 30, 20, 10]
   expect stops.all(stop => stop.span.length() == 10 and kochi.is_rising(stop.patch, stop.span.end))
+}
+
+// The Sun is lowest at 00:13 and dawn is at 05:57, which leaves room for five of the nine hours.
+test "a plan that's too long for the morning loses its first turns" {
+  stops = plan_for("2027-01-09", [], pace: Pace { patch_count: 9, minutes_each: 60 })
+  expect stops.map(stop => stop.span.start)
+    == ["00:57", "01:57", "02:57", "03:57", "04:57"].map(time => japan("2027-01-09 {time}"))
 }
 
 test "it ends on a patch that has just emerged" {
