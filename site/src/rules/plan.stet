@@ -24,6 +24,25 @@ pub fn History.before(morning: Morning, log: [Session], place: Observatory, pace
   History { coverage: Coverage(log, morning.midnight), emerging: out.map(it => it.patch) }
 }
 
+// Turns are counted back from dawn, so turn 0 is the last.
+spec fn turn_start(morning: Morning, pace: Pace, turn: Int) -> Int {
+  morning.end() - (turn + 1) * pace.minutes_each
+}
+
+spec fn is_sweepable(place: Observatory, patch: Patch, span: Span) -> Bool {
+  opaque
+
+  is_observable(place, patch, span) and not priority.is_in_moon_glare(place, patch, span.start)
+}
+
+// Whether a turn has no stop, though some patch that no later stop has could be swept in it.
+spec fn is_wasted(turn: Span, place: Observatory, stops: [Stop]) -> Bool {
+  (every stop in stops { stop.span != turn }) and any patch in patches.all {
+    is_sweepable(place, patch, turn)
+      and every stop in stops { stop.patch != patch or stop.span.start < turn.end }
+  }
+}
+
 // The plan is filled backward from dawn, because the patches nearest the Sun are only up at the
 // very end, while the rest can be swept at any time.
 pub fn suggest(place: Observatory, morning: Morning, pace: Pace, history: History) -> List<Stop> {
@@ -59,8 +78,25 @@ pub fn suggest(place: Observatory, morning: Morning, pace: Pace, history: Histor
   claim result.size <= pace.patch_count
   claim every stop in result { stop.span.end - stop.span.start == pace.minutes_each }
 
+  // None of the turns that fit between midnight and dawn goes to waste.
+  claim every turn in 0..pace.patch_count {
+    start = turn_start(morning, pace, turn)
+    if morning.midnight <= start {
+      not is_wasted(Span { start, end: start + pace.minutes_each }, place, result)
+    }
+  }
+
   var stops = List<Stop>(), end = morning.end()
-  for _ in 0..pace.patch_count {
+  for done in 0..pace.patch_count {
+    invariant end == morning.end() - done * pace.minutes_each
+    invariant every stop in stops { end <= stop.span.start }
+    invariant every turn in 0..done {
+      start = turn_start(morning, pace, turn)
+      if morning.midnight <= start {
+        not is_wasted(Span { start, end: start + pace.minutes_each }, place, stops)
+      }
+    }
+
     span = Span { start: end - pace.minutes_each, end }
     if span.start < morning.midnight { break }
     if best_patch(place, span, history, stops) is some(patch) {
@@ -77,6 +113,12 @@ pub fn is_observable(place: Observatory, patch: Patch, span: Span) -> Bool {
   claim result
     == every time in span.start..=span.end { place.is_up(patch, time) and place.is_dark(time) }
 
+  // Nothing stricter than the observer's own limits is asked, or turns could be left empty.
+  claim result or any time in span.start..=span.end {
+    not (place.lowest_altitude(patch, time) > F64(place.horizon)
+      and place.sun_altitude(time) <= -F64(place.sun_depth))
+  }
+
   for time in span.start..=span.end {
     if not place.is_up(patch, time) or not place.is_dark(time) { return false }
   }
@@ -89,6 +131,14 @@ fn best_patch(place: Observatory, span: Span, history: History, later: [Stop]) -
     is_observable(place, patch, span) and every stop in later { stop.patch != patch }
   }
 
+  claim if result is none {
+    every patch in patches.all {
+      if is_sweepable(place, patch, span) {
+        any stop in later { stop.patch == patch }
+      }
+    }
+  }
+
   ranked(place, span, history, later.first()?.patch).first_where(
     patch => later.all(stop => stop.patch != patch)
       and is_observable(place, patch, span)
@@ -98,6 +148,8 @@ fn best_patch(place: Observatory, span: Span, history: History, later: [Stop]) -
 
 // Every patch, with the most worthwhile first.
 fn ranked(place: Observatory, span: Span, history: History, next: Patch?) -> List<Patch> {
+  claim every patch in patches.all { result.has(patch) }
+
   scored = patches.all.map(patch => {
     need = priority.need(history.coverage.days_unseen(patch), history.emerging.has(patch))
     worth = need * priority.promise(place, patch, span.start)

@@ -60,9 +60,22 @@ test "a white night has no plan" {
   expect plan_for("2027-06-21", [], place: Observatory { ..kochi, latitude: 60.0 }).is_empty()
 }
 
-test "at any latitude and season, the corners of each patch clear the hills in the dark" {
-  place = Observatory { ..kochi, latitude: each(-90.0, -31.3, 0.0, 51.0, 78.0), horizon: 20 }
-  for stop in plan_for(each("2027-03-02", "2027-06-21", "2027-12-21"), [], place: place) {
+// The nights' lengths were worked out by a separate program. At 51°, midsummer has 42 dark minutes
+// after midnight.
+test "at any latitude and season, the dark turns are filled with patches that clear the hills" {
+  (latitude, sizes) = each(
+    (-90.0, [0, 9, 0]),
+    (-31.3, [9, 9, 9]),
+    (0.0, [9, 9, 9]),
+    (51.0, [9, 4, 9]),
+    (78.0, [9, 0, 9]),
+    (90.0, [0, 0, 9]),
+  )
+  season = each(0..3)
+  place = Observatory { ..kochi, latitude, horizon: 20 }
+  stops = plan_for(["2027-03-02", "2027-06-21", "2027-12-21"][season], [], place: place)
+  expect stops.size == sizes[season]
+  for stop in stops {
     for time in [stop.span.start, stop.span.end] {
       expect place.direction(sky.sun(time), time).altitude <= -15.0
       for (east, north) in [(0.0, 0.0), (0.0, 1.0), (1.0, 0.0), (1.0, 1.0)] {
@@ -70,4 +83,15 @@ test "at any latitude and season, the corners of each patch clear the hills in t
       }
     }
   }
+}
+
+// From the pole, only the 48 patches north of +70° ever clear 60°, and the Moon is new.
+test "the plan is full even if little is in view, and all of that was swept yesterday" {
+  stops = plan_for(
+    "2027-01-08",
+    [sweep("2027-01-07 04:00", patches.all)],
+    place: Observatory { ..kochi, latitude: 90.0, horizon: 60 },
+    pace: Pace { patch_count: 24, minutes_each: 10 },
+  )
+  expect stops.size == 24 and stops.all(stop => stop.patch.south_edge() >= 70)
 }
