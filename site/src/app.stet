@@ -1,8 +1,10 @@
 import site
 import widgets/toasts
 import widgets/tooltips
+import ./rules/plan
 import ./state/editor
 import ./state/notebook
+import ./state/outlook
 import ./views/logbook { Logbook }
 import ./views/morning_bar { MorningBar }
 import ./views/plan_panel { PlanPanel }
@@ -11,6 +13,9 @@ import ./views/sky_chart { SkyChart }
 import ./views/top_bar { TopBar }
 import ./views/totals { Totals }
 import ./views/watch_lists { WatchLists }
+
+// Every order on the page comes from the function that's proved to follow the settings.
+claim never uses plan.suggest except [outlook.plan_for]
 
 const config = site.Config { permissions: [:feature(:geolocation)] }
 

@@ -2,6 +2,7 @@
 import json
 import test_tabs { BrowserTab, css, open_tab }
 import ./rules/sessions { Session }
+import ./rules/settings { Settings }
 
 pub fn open_notebook(log: [Session]) -> BrowserTab {
   tab = open_tab("/")
@@ -13,6 +14,11 @@ pub fn open_notebook(log: [Session]) -> BrowserTab {
 
   tab.reload()
   tab
+}
+
+// The page hears this as a change that was made in another tab.
+pub fn store_settings(tab: BrowserTab, chosen: Settings) {
+  tab.store(:local, "settings", json.encode(chosen))
 }
 
 pub fn totals(tab: BrowserTab) -> List<Text> { tab.texts(css(".totals dd")) }

@@ -40,6 +40,20 @@ pub live shown_stop: Stop? = @stops.first_where(stop => @picked == stop)
 pub live shown_time: Minute = @shown_stop?.span.start else @morning.end()
 
 pub fn plan_for(chosen: Morning) -> List<Stop> {
+  // The horizon and the Sun's depth that each stop keeps to are the ones in the settings.
+  spec own = observer.chosen.place
+  claim every stop in result {
+    every time in stop.span.start..=stop.span.end {
+      own.lowest_altitude(stop.patch, time) > F64(own.horizon)
+        and own.sun_altitude(time) <= -F64(own.sun_depth)
+    }
+  }
+
+  // All else that's proved of `suggest` holds for the settings too, so no turn is wasted.
+  claim any history: History {
+    result == plan.suggest(own, chosen, observer.chosen.pace, history)
+  }
+
   (place, pace) = (observer.place, observer.chosen.pace)
   plan.suggest(place, chosen, pace, History.before(chosen, notebook.shown, place, pace))
 }

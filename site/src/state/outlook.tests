@@ -1,0 +1,78 @@
+import test_tabs { BrowserTab, css, wait }
+import ../rules/fixtures { japan, kochi }
+import ../rules/observatory { Observatory }
+import ../rules/patches { Patch }
+import ../rules/settings { Settings, usual }
+import ../steps { are_drawn, fill_session, open_notebook, store_settings }
+
+with test_tabs
+
+// One is stricter than the usual settings in both ways, and the other is looser.
+const valley = Observatory { ..kochi, horizon: 40, sun_depth: 18 }
+const seashore = Observatory { ..kochi, horizon: 0, sun_depth: 12 }
+
+fn open_at(place: Observatory) -> BrowserTab {
+  tab = open_notebook([])
+  store_settings(tab, Settings { ..usual, place })
+  tab
+}
+
+fn listed(tab: BrowserTab, selector: Str) -> List<Patch> {
+  tab.texts(css(selector))
+    .map(name => patches.all.first_where(it => it.name() == name) else panic("not a patch"))
+}
+
+// The dawns, 05:11 and 05:40, were worked out by a separate program.
+test "the order on the page keeps to the observer's own horizon and Sun depth" {
+  (place, first, last) = each((valley, "03:41", "05:01"), (seashore, "04:10", "05:30"))
+  tab = open_at(place)
+  times = tab.texts(css(".plan .when"))
+  expect times.size == 9 and times[0] == first and times[8] == last
+
+  var clearances = List<F64>()
+  for index, patch in listed(tab, ".plan li strong") {
+    for minute in 0..=10 {
+      time = japan("2027-03-02 {first}") + 10 * index + minute
+      clearances.push(place.lowest_altitude(patch, time) - F64(place.horizon))
+    }
+  }
+
+  // The order reaches down to the sky that has just cleared the hills, and no further.
+  expect clearances.min() is some(least) and 0.0 < least < 5.0
+}
+
+test "the lists of patches keep to them too" {
+  (place, last_dark) = each((valley, "05:11"), (seashore, "05:40"))
+  tab = open_at(place)
+  expect tab.has_text(css(".conditions"), "Dark until {last_dark}.")
+
+  dawn = japan("2027-03-02 {last_dark}")
+  up = patches.all.count(patch => place.is_up(patch, dawn - 10) and place.is_up(patch, dawn))
+  expect tab.is_visible(
+    "Still waiting for a first deep sweep: {up} of the {up} patches up at dawn."
+  )
+  expect listed(tab, "#emerged strong").reversed() + listed(tab, "#coming strong")
+    == mornings.emergences(place, Morning(place, dawn), 10).map(it => it.patch)
+}
+
+test "what's marked as suggested after dawn is the order that was shown before it" {
+  set_time_limit(2m)
+
+  tab = open_at(valley)
+  order = tab.texts(css(".plan li strong"))
+  wait(12h)
+  tab.click("Log a session")
+  fill_session(tab, "2027-03-02", "03:51", "05:01", "12")
+  tab.click("mark what was suggested")
+  expect are_drawn(tab, "marked", order[1..8].map(name => name[..]))
+}
+
+// Adelaide's clocks are 10½ hours ahead in summer, and there the Sun is 17° down until 05:40.
+test "the order's times are those of the site's clock, on each morning" {
+  place = Observatory { latitude: -34.93, longitude: 138.6, horizon: 25, sun_depth: 17 }
+  tab = open_notebook([])
+  store_settings(tab, Settings { ..usual, place, zone: "Australia/Adelaide" })
+  expect tab.texts(css(".plan .when"))[8] == "05:30"
+  tab.click("Morning after")
+  expect tab.texts(css(".plan .when"))[8] == "05:31"
+}
