@@ -1,6 +1,9 @@
+import json
 import test_tabs { BrowserTab, css, role }
 import ../rules/fixtures { sweep }
+import ../rules/observatory { Observatory }
 import ../rules/patches
+import ../rules/plan { Pace }
 import ../steps { are_drawn, mark_by_keys, open_notebook }
 
 with test_tabs
@@ -9,6 +12,49 @@ fn change(tab: BrowserTab, field: Str, text: Str) {
   tab.click(css("#site"))
   tab.type(field, text)
   tab.click("Save settings")
+}
+
+fn saved_settings(tab: BrowserTab) -> Settings? {
+  json.try_decode<Settings>(try tab.stored(:local, "settings"))
+}
+
+test "each setting is saved as it was typed, and outlasts a change to another" {
+  typed = [
+    ("Latitude, ° north", "-31.27"),
+    ("Longitude, ° east", "149.07"),
+    ("Time zone", "Australia/Sydney"),
+    ("Horizon height, °", "23"),
+    ("Patches a morning", "7"),
+    ("Minutes a patch", "14"),
+    ("Sun below horizon, °", "17"),
+    ("Deep magnitude", "12.4"),
+  ]
+  tab = open_notebook([])
+  tab.click(css("#site"))
+  for (field, text) in typed { tab.type(field, text) }
+  tab.click("Save settings")
+  tab.reload()
+  change(tab, "Site name", "Siding Spring")
+
+  expect saved_settings(tab) == Settings {
+    site_name: "Siding Spring",
+    zone: "Australia/Sydney",
+    place: Observatory { latitude: -31.27, longitude: 149.07, horizon: 23, sun_depth: 17 },
+    pace: Pace { patch_count: 7, minutes_each: 14 },
+    deep_limit: 12.4,
+  }
+
+  tab.click(css("#site"))
+  for (field, text) in typed { expect tab.value(field) == text }
+}
+
+test "the Sun's depth moves the dawn and the order, at each end of its range" {
+  tab = open_notebook([])
+  for (depth, dawn, last_turn) in [("12", "05:40", "05:30"), ("18", "05:11", "05:01")] {
+    change(tab, "Sun below horizon, °", depth)
+    expect tab.has_text(css(".conditions"), "Dark until {dawn}.")
+    expect tab.texts(css(".plan .when"))[8] == last_turn
+  }
 }
 
 test "picking a town moves the dawn and the clock, and is remembered" {
@@ -54,6 +100,12 @@ test "a setting that makes no sense isn't saved" {
     ("Latitude, ° north", "133"),
     ("Latitude, ° north", ""),
     ("Sun below horizon, °", "3"),
+    ("Sun below horizon, °", "11"),
+    ("Sun below horizon, °", "19"),
+    ("Sun below horizon, °", "17.5"),
+    ("Horizon height, °", "-1"),
+    ("Horizon height, °", "61"),
+    ("Deep magnitude", "11.04"),
     ("Time zone", "Japan time"),
   ] {
     change(tab, field, text)
