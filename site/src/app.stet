@@ -1,6 +1,8 @@
 import site
 import widgets/toasts
 import widgets/tooltips
+import ./rules/backup
+import ./rules/draft { Draft }
 import ./rules/plan
 import ./state/editor
 import ./state/notebook
@@ -16,6 +18,14 @@ import ./views/watch_lists { WatchLists }
 
 // Every order on the page comes from the function that's proved to follow the settings.
 claim never uses plan.suggest except [outlook.plan_for]
+
+// A session is saved just as the form made it, a backup held it, or the log had it before it was
+// deleted. So nothing on the way can make a hazy sweep deep.
+claim before notebook.save(session) {
+  (any Draft.to_session returned made { made == session })
+    or (any backup.read(_) returned some(found) { found.sessions.has(session) })
+    or any notebook.find(_) returned some(deleted) { deleted == session }
+}
 
 const config = site.Config { permissions: [:feature(:geolocation)] }
 

@@ -21,6 +21,10 @@ pub fn store_settings(tab: BrowserTab, chosen: Settings) {
   tab.store(:local, "settings", json.encode(chosen))
 }
 
+pub fn stored_session(tab: BrowserTab, id: Str) -> Session? {
+  json.try_decode<Session>((try tab.stored_file("sessions/{id}")).text())
+}
+
 pub fn totals(tab: BrowserTab) -> List<Text> { tab.texts(css(".totals dd")) }
 
 // Whether just these patches are drawn with the class.

@@ -6,6 +6,8 @@ import ./settings { Settings }
 pub data Backup { settings: Settings, sessions: List<Session> }
 pub Backup is Json { is_saved = true }
 
+pub fn read(text: Str) -> Backup? { json.try_decode<Backup>(text) }
+
 // The sessions to add to a log when this is restored.
 pub fn Backup.missing_from(self, log: [Session]) -> List<Session> {
   // An old backup never overwrites a session, which may have been corrected since.

@@ -42,6 +42,18 @@ pub fn checked_span(start: Minute, end: Minute, now: Minute) -> Span {
 }
 
 pub fn Draft.to_session(self, span: Span, swept: [Patch], deep_limit: Magnitude) -> Session {
+  claim succeeds == (swept.size > 0 and @faintest is not none)
+
+  // The session has the times and patches that it was given, and all that decides if it was hazy.
+  claim if succeeds {
+    result.id == @id
+      and result.span == span
+      and result.patches == swept
+      and result.had_haze == @had_haze
+      and @faintest == result.faintest
+      and result.deep_limit == deep_limit
+  }
+
   if swept.is_empty() { fail Mistake.no_patches }
   faintest = @faintest else fail Mistake.no_magnitude
   Session {

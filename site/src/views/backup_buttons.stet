@@ -17,7 +17,7 @@ action restore(file: File) {
   queue if running
 
   text = await Files.read_text(file)
-  found = json.try_decode<Backup>(text else "") else return toasts.show(
+  found = backup.read(text else "") else return toasts.show(
     "That isn't a backup of this notebook, so nothing was changed.",
     kind: :error,
   )

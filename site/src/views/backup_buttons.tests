@@ -1,7 +1,9 @@
 import test_tabs { BrowserTab, css, open_tab }
 import ../rules/fixtures { sweep }
-import ../rules/settings
-import ../steps { mark_by_keys, open_notebook, totals }
+import ../rules/observatory { Observatory }
+import ../rules/plan { Pace }
+import ../rules/settings { Settings }
+import ../steps { are_drawn, mark_by_keys, open_notebook, store_settings, stored_session, totals }
 import ../rules/sessions { Session }
 import ../rules/spans { Span }
 import ../rules/patches
@@ -14,6 +16,8 @@ fn choose_file(tab: BrowserTab, bytes: [u8]) {
 }
 
 test "a backup carries the sessions and the site to another browser" {
+  set_time_limit(2m)
+
   home = open_notebook([sweep("2027-02-27 04:00", []), sweep("2027-02-28 04:00", [])])
   home.click(css("#site"))
   home.type("Site name", "Geisei")
@@ -26,7 +30,37 @@ test "a backup carries the sessions and the site to another browser" {
   expect totals(phone)[..2] == ["2 h 00 min", "2"] and phone.is_visible("Geisei")
 }
 
+test "a backup and a restore change nothing, so hazy sweeps stay hazy under a lower standard" {
+  log = [
+    Session { ..sweep("2027-02-26 04:00", [patches.at(16, 9)], faintest: 13.0), had_haze: true },
+    Session { ..sweep("2027-02-27 04:00", [patches.at(17, 9)], faintest: 12.4), deep_limit: 12.5 },
+    Session { ..sweep("2027-02-28 04:00", [patches.at(19, 9), patches.at(18, 9)]), notes: "彗星?" },
+  ]
+  chosen = Settings {
+    site_name: "Siding Spring",
+    zone: "Australia/Sydney",
+    place: Observatory { latitude: -31.27, longitude: 149.07, horizon: 23, sun_depth: 17 },
+    pace: Pace { patch_count: 7, minutes_each: 14 },
+    deep_limit: 8.0,
+  }
+
+  home = open_notebook(log)
+  store_settings(home, chosen)
+  home.click("Back up")
+
+  phone = open_tab("/", browser: "phone")
+  choose_file(phone, home.downloads()[0].body)
+  phone.reload()
+  for session in log { expect stored_session(phone, session.id) == session }
+  expect phone.stored(:local, "settings") == json.encode(chosen)
+  expect phone.texts(css("tbody .badge")) == ["Deep", "Hazy", "Hazy"]
+  expect are_drawn(phone, "hazy", ["16h 0°", "17h 0°"])
+  expect are_drawn(phone, "age-fresh", ["18h 0°", "19h 0°"])
+}
+
 test "restoring adds what's missing, and leaves the rest as it is" {
+  set_time_limit(2m)
+
   kept = sweep("2027-02-27 04:00", [])
   tab = open_notebook([Session { ..kept, notes: "Corrected" }])
   tab.click(css("#site"))
@@ -47,6 +81,10 @@ test "a damaged file changes nothing" {
       good.first_bytes(200),
       good.replace(`"end":`, `"end":-`),
       good.replace(`"end":`, `"end":9999`),
+      // Guessing at any of these could make a hazy sweep deep.
+      good.replace(`"had_haze":false,`, ""),
+      good.replace(`"deep_limit":11.0,`, ""),
+      good.replace(`"faintest":11.5`, `"faintest":10.96`),
     ),
   )
   expect tab.is_visible("That isn't a backup of this notebook, so nothing was changed.")

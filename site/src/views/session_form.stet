@@ -21,7 +21,9 @@ pub view SessionForm(opened: Draft) {
 
   fn save() {
     @has_tried = true
-    :ready(session) = @reading else return
+
+    // The form is read afresh, so that the claim in app.stet sees the session being made.
+    :ready(session) = reading_of(@typed) else return
     toasts.show(
       "Saved a {session.depth().name} sweep of {words.patch_count(session.patches.size)}."
     )
