@@ -6,7 +6,19 @@ import ./settings { Settings }
 pub data Backup { settings: Settings, sessions: List<Session> }
 pub Backup is Json { is_saved = true }
 
-pub fn read(text: Str) -> Backup? { json.try_decode<Backup>(text) }
+// It's none for a file with two versions of one session, since either could be the corrected one.
+pub fn read(text: Str) -> Backup? {
+  claim if result is some(found) {
+    identical(result, json.try_decode<Backup>(text))
+      and every one in found.sessions {
+        every other in found.sessions { one.id != other.id or one == other }
+      }
+  }
+
+  found = try json.try_decode<Backup>(text)
+  by_id = Map.of(found.sessions, session => (session.id, session))
+  if found.sessions.all(session => by_id.get(session.id) == session) { found } else { none }
+}
 
 // The sessions to add to a log when this is restored.
 pub fn Backup.missing_from(self, log: [Session]) -> List<Session> {

@@ -24,7 +24,8 @@ action restore(file: File) {
   missing = found.missing_from(notebook.own)
   for session in missing { notebook.save(session) }
   if not observer.has_chosen { observer.choose(found.settings) }
-  toasts.show("Added {missing.size.with_noun("session", "sessions")} from the backup.")
+  added = Set.of(missing.map(session => session.id)).size
+  toasts.show("Added {added.with_noun("session", "sessions")} from the backup.")
 }
 
 pub view BackupButtons() {

@@ -91,6 +91,20 @@ test "a damaged file changes nothing" {
   expect totals(tab)[1] == "0"
 }
 
+test "a file that has a session twice is restored only if the two agree" {
+  tab = open_notebook([])
+  deep = sweep("2027-02-28 04:00", [patches.at(17, 9)])
+  hazy = Session { ..deep, had_haze: true }
+  choose_file(tab, json.encode(Backup { settings: settings.usual, sessions: [hazy, deep] }))
+  expect tab.is_visible("That isn't a backup of this notebook, so nothing was changed.")
+  expect stored_session(tab, deep.id) is none
+
+  tab.reload()
+  choose_file(tab, json.encode(Backup { settings: settings.usual, sessions: [hazy, hazy] }))
+  expect tab.is_visible("Added 1 session from the backup.")
+  expect stored_session(tab, deep.id) == hazy
+}
+
 test "thirty years of sessions can be restored, and added to" {
   set_time_limit(3m)
 
