@@ -48,6 +48,8 @@ pub fn save(session: Session) {
 }
 
 pub fn read(typed: Draft) -> Session {
+  // Saving an old form would undo the other tab's correction, which may have been to note haze.
+  if notebook.find(typed.id) is some(latest) and @original != latest { fail Mistake.out_of_date }
   typed.to_session(span_of(typed.times), brush.marked, @deep_limit)
 }
 

@@ -1,5 +1,6 @@
 import json
-import test_tabs { css }
+import test_tabs { css, open_tab }
+import ../rules/draft { Mistake }
 import ../rules/fixtures { sweep }
 import ../rules/patches
 import ../rules/settings { Settings }
@@ -72,4 +73,22 @@ test "correcting a session keeps its haze and its notes" {
   tab.click("Correct 2027-02-27 04:00–05:00")
   tab.click("Save session")
   expect tab.texts(css("tbody tr")) == ["Feb 27, 2027 04:00–05:00 1 h 00 min 2 11.5 Hazy Cirrus"]
+}
+
+test "a form that was left open can't rub out the haze that another tab has noted" {
+  (tab, other) = (open_notebook([three_sessions()[2]]), open_tab("/"))
+  tab.click("Correct 2027-02-27 04:00–05:00")
+  tab.type("Notes", "Owl")
+  other.click("Correct 2027-02-27 04:00–05:00")
+  other.click("Haze or cloud got in the way")
+  other.click("Save session")
+  tab.click("Save session")
+  expect tab.is_visible(Mistake.out_of_date.advice)
+  expect tab.texts(css("tbody tr")) == ["Feb 27, 2027 04:00–05:00 1 h 00 min 2 11.5 Hazy"]
+
+  tab.click("Discard")
+  tab.click("Correct 2027-02-27 04:00–05:00")
+  tab.type("Notes", "Owl")
+  tab.click("Save session")
+  expect other.texts(css("tbody tr")) == ["Feb 27, 2027 04:00–05:00 1 h 00 min 2 11.5 Hazy Owl"]
 }
