@@ -6,7 +6,9 @@ import ./rules/draft { Draft }
 import ./rules/plan
 import ./state/editor
 import ./state/notebook
+import ./state/observer
 import ./state/outlook
+import ./state/site_clock
 import ./views/logbook { Logbook }
 import ./views/morning_bar { MorningBar }
 import ./views/plan_panel { PlanPanel }
@@ -39,6 +41,7 @@ view Page() {
           "Some saved sessions couldn't be read, so they're missing from the chart and the totals."
         </p>
       }
+      <SettingsNotice/>
       <div class="summary"><MorningBar/><Totals/></div>
       <div class="desk">
         <SkyChart/>
@@ -64,4 +67,18 @@ view SampleNotice() {
     </p>
     <button class="small end" on.click={notebook.put_sample_away()}>"Start my own notebook"</button>
   </aside>
+}
+
+// Either fault would send the observer to a patch at the wrong time, with nothing looking amiss.
+view SettingsNotice() {
+  if observer.is_unreadable {
+    <p class="notice" role="alert">
+      "Your settings couldn't be read, so this is the sky at {observer.chosen.site_name}. "
+      "Set your site again."
+    </p>
+  } else if site_clock.zone != observer.chosen.zone {
+    <p class="notice" role="alert">
+      "This browser doesn't know your site's time zone, so all times are in {site_clock.zone}."
+    </p>
+  }
 }

@@ -1,5 +1,8 @@
 // A test's clock starts at 18:00 in Japan, on Monday 1 March 2027.
+import json
 import test_tabs { css, open_tab, wait }
+import ./rules/settings { Settings, usual }
+import ./steps { open_notebook, store_settings }
 
 with test_tabs
 
@@ -50,6 +53,26 @@ test "a damaged session isn't dropped in silence" {
   tab.store_file("sessions/damaged", `{"id":`.bytes)
   tab.reload()
   expect tab.count(css(".notice[role=alert]")) == 1
+}
+
+test "damaged settings aren't swapped for Kōchi's in silence" {
+  tab = open_notebook([])
+  tab.store(:local, "settings", json.encode(usual).replace(`"sun_depth":15`, `"sun_depth":3`))
+  tab.reload()
+  expect tab.texts(css(".notice[role=alert]"))
+    == ["Your settings couldn't be read, so this is the sky at Kōchi. Set your site again."]
+  tab.click(css("#site"))
+  tab.click("Save settings")
+  expect tab.stored(:local, "settings") == json.encode(usual)
+  expect tab.count(css(".notice[role=alert]")) == 0
+}
+
+test "the page says so if it has to give the order's times in UTC" {
+  tab = open_notebook([])
+  store_settings(tab, Settings { ..usual, zone: "Asia/Edo" })
+  expect tab.texts(css(".plan .when"))[8] == "20:15"
+  expect tab.texts(css(".notice[role=alert]"))
+    == ["This browser doesn't know your site's time zone, so all times are in UTC."]
 }
 
 test "random use never breaks the page" {

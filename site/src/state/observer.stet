@@ -6,6 +6,15 @@ live saved = storage.slot("settings", usual)
 
 pub live chosen: Settings = @saved.value
 pub live has_chosen = @saved.found is not none
+pub live is_unreadable = @saved.is_unreadable
 pub live place = @chosen.place
 
-pub fn choose(changed: Settings) { @saved.set(changed) }
+pub fn choose(changed: Settings) {
+  // A slot won't save its default over text that it can't read, so that text has to go first.
+  if @is_unreadable and changed == usual {
+    _ = Storage.set(:local, "settings", none)
+    @saved.read_again()
+  }
+
+  @saved.set(changed)
+}
