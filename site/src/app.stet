@@ -29,6 +29,9 @@ claim before notebook.save(session) {
     or any notebook.find(_) returned some(deleted) { deleted == session }
 }
 
+// Until the log has loaded, every session seems to be missing, and a restore would save over it.
+claim before notebook.restore(_) { notebook.is_loaded }
+
 const config = site.Config { permissions: [:feature(:geolocation)] }
 
 view Page() {

@@ -9,10 +9,9 @@ pub Backup is Json { is_saved = true }
 // It's none for a file with two versions of one session, since either could be the corrected one.
 pub fn read(text: Str) -> Backup? {
   claim if result is some(found) {
-    identical(result, json.try_decode<Backup>(text))
-      and every one in found.sessions {
-        every other in found.sessions { one.id != other.id or one == other }
-      }
+    identical(result, json.try_decode<Backup>(text)) and every one in found.sessions {
+      every other in found.sessions { one.id != other.id or one == other }
+    }
   }
 
   found = try json.try_decode<Backup>(text)

@@ -1,5 +1,6 @@
 // The sessions that have been logged.
 import storage
+import ../rules/backup { Backup }
 import ../rules/sample
 import ../rules/sessions { Session }
 import ./observer
@@ -10,6 +11,7 @@ live has_begun = storage.slot("has-begun", false)
 
 pub live own: List<Session> = @records.all.values()
 pub live is_sample = not @records.is_loading and @own.is_empty() and not @has_begun.value
+pub live is_loaded = not @records.is_loading and not @records.is_unavailable
 pub live is_incomplete = @records.is_unavailable or not @records.unreadable.is_empty()
 
 // The sample is never saved, so it can't get mixed up with real sessions.
@@ -24,6 +26,13 @@ pub fn put_sample_away() { @has_begun.set(true) }
 pub fn save(session: Session) {
   @records.set(session.id, session)
   if not @has_begun.value { put_sample_away() }
+}
+
+// Returns how many sessions were added.
+pub fn restore(found: Backup) -> Int {
+  missing = found.missing_from(@own)
+  for session in missing { save(session) }
+  Set.of(missing.map(session => session.id)).size
 }
 
 pub fn find(id: Str) -> Session? { @records.all.get(id) }

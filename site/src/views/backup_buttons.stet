@@ -21,10 +21,12 @@ action restore(file: File) {
     "That isn't a backup of this notebook, so nothing was changed.",
     kind: :error,
   )
-  missing = found.missing_from(notebook.own)
-  for session in missing { notebook.save(session) }
+  if not notebook.is_loaded {
+    return toasts.show("Your log hasn't loaded, so nothing was changed.", kind: :error)
+  }
+
+  added = notebook.restore(found)
   if not observer.has_chosen { observer.choose(found.settings) }
-  added = Set.of(missing.map(session => session.id)).size
   toasts.show("Added {added.with_noun("session", "sessions")} from the backup.")
 }
 

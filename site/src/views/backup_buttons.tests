@@ -72,6 +72,15 @@ test "restoring adds what's missing, and leaves the rest as it is" {
   expect tab.is_visible("Geisei")
 }
 
+test "a restore mends a session that can't be read" {
+  tab = open_notebook([])
+  session = sweep("2027-02-28 04:00", [])
+  tab.store_file("sessions/{session.id}", `{"id":`.bytes)
+  tab.reload()
+  choose_file(tab, json.encode(Backup { settings: settings.usual, sessions: [session] }))
+  expect stored_session(tab, session.id) == session
+}
+
 test "a damaged file changes nothing" {
   tab = open_notebook([])
   good = json.encode(Backup { settings: settings.usual, sessions: [sweep("2027-02-28 04:00", [])] })
