@@ -43,6 +43,10 @@ spec fn is_latest(end: Minute?, log: [Session], patch: Patch, depth: Depth, as_o
     }
 }
 
+spec fn days_since(session: Session, as_of: Minute) -> Int {
+  (as_of - session.span.end + 12 * 60) / (24 * 60)
+}
+
 // Sessions that end after `as_of` are left out.
 pub fn Coverage.new(log: [Session], as_of: Minute) -> Coverage {
   claim every patch: Patch { is_latest(result.deep.get(patch), log, patch, :deep, as_of) }
@@ -52,6 +56,32 @@ pub fn Coverage.new(log: [Session], as_of: Minute) -> Coverage {
   claim every patch: Patch {
     if log.all(session => session.had_haze or not session.patches.has(patch)) {
       result.days_unseen(patch) is none
+    }
+  }
+
+  // A patch's age is that of a deep sweep, to the nearest day, and no deep sweep of it is younger.
+  claim every patch: Patch {
+    if result.days_unseen(patch) is some(days) {
+      any session in log {
+        sweeps(session, patch, :deep, as_of) and days == days_since(session, as_of)
+      }
+    }
+  }
+
+  claim every patch: Patch {
+    every session in log {
+      if sweeps(session, patch, :deep, as_of) {
+        result.days_unseen(patch) is some(days) and days <= days_since(session, as_of)
+      }
+    }
+  }
+
+  // Only a deep sweep ticks a patch off in the order.
+  claim every patch: Patch {
+    every time: Minute {
+      result.is_swept_after(patch, time) == any session in log {
+        sweeps(session, patch, :deep, as_of) and session.span.end > time
+      }
     }
   }
 

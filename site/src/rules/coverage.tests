@@ -39,3 +39,25 @@ test "the sky north of +30° is a quarter of the whole, and old sweeps add nothi
   found = on_march_2([sweep("2027-02-10 04:00", north), sweep("2027-01-10 04:00", [altair])])
   expect found.share_swept_lately().is_near(0.25, 1e-9)
 }
+
+test "hazy sweeps change neither the list of the longest unseen nor the share that's swept" (
+  entries: List<(u8, Bool, Bool, u8)>,
+) {
+  stars = [vega, altair, deneb]
+  var log = List<Session>(), deep_only = List<Session>()
+  for (days_ago, had_haze, is_faint_enough, star) in entries {
+    end = japan("2027-03-02 05:00") - Int(days_ago) * 1440
+    session = Session {
+      ..sweep("2027-03-02 04:00", [stars[star % 3]]),
+      span: spans.Span { start: end - 60, end },
+      faintest: if is_faint_enough { 11.0 } else { 10.9 },
+      had_haze,
+    }
+
+    log.push(session)
+    if is_faint_enough and not had_haze { deep_only.push(session) }
+  }
+
+  expect on_march_2(log).longest_unseen(stars) == on_march_2(deep_only).longest_unseen(stars)
+  expect on_march_2(log).share_swept_lately() == on_march_2(deep_only).share_swept_lately()
+}
