@@ -35,6 +35,9 @@ pub data Draft {
 }
 
 pub fn checked_span(start: Minute, end: Minute, now: Minute) -> Span {
+  claim succeeds == (sessions.datable.start <= start < end <= now and end - start <= 16 * 60)
+  claim if succeeds { result.start == start and result.end == end }
+
   if end <= start { fail Mistake.no_length }
   if end - start > longest_session { fail Mistake.too_long }
   if start < sessions.datable.start { fail Mistake.too_old }

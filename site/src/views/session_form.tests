@@ -1,6 +1,9 @@
 import test_tabs { css, open_tab }
 import ../rules/fixtures { sweep }
-import ../steps { are_drawn, drag, fill_session, mark_by_keys, open_notebook, spot, totals }
+import ../rules/settings { Settings, usual }
+import ../steps {
+  are_drawn, drag, fill_session, mark_by_keys, open_notebook, spot, store_settings, totals,
+}
 
 with test_tabs
 
@@ -27,6 +30,28 @@ test "haze, or stars that aren't faint enough, leave the patch unseen" {
   tab.click("Save session")
   expect are_drawn(tab, "hazy", ["19h 0°"]) and are_drawn(tab, "age-fresh", [])
   expect totals(tab) == ["1 h 30 min", "1", "0.0%"]
+}
+
+test "a new session is held to the observer's own standard, and keeps it" {
+  tab = open_notebook([])
+  store_settings(tab, Settings { ..usual, deep_limit: 12.5 })
+  mark_by_keys(tab)
+  tab.type("Faintest stars", "12.4")
+  tab.click("Save session")
+  store_settings(tab, usual)
+  expect are_drawn(tab, "hazy", ["19h 0°"]) and are_drawn(tab, "age-fresh", [])
+}
+
+test "times are read on the site's clock, even on the night that it goes forward" {
+  // In Paris this runs from 03:00 to 04:00 summer time, and the hour before it was skipped.
+  tab = open_notebook([sweep("2026-03-29 10:00", [])])
+  store_settings(tab, Settings { ..usual, zone: "Europe/Paris" })
+  mark_by_keys(tab)
+  fill_session(tab, "2026-03-28", "23:30", "03:20", "12")
+  expect tab.is_visible("2 h 50 min. This counts as a deep sweep.")
+  expect tab.is_visible("It overlaps your log by 20 min, which will count once.")
+  tab.click("Save session")
+  expect totals(tab)[0] == "3 h 30 min"
 }
 
 test "a session may run past midnight, and is warned of an overlap and of sky that was down" {
