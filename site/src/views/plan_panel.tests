@@ -1,4 +1,4 @@
-import test_tabs { css, wait }
+import test_tabs { css, open_tab, wait }
 import ../rules/fixtures { sweep }
 import ../rules/patches
 import ../rules/sessions { Session }
@@ -62,6 +62,19 @@ test "after dawn, the part of the plan that was followed can be marked in one cl
   fill_session(tab, "2027-03-02", "05:05", "05:25", "12")
   tab.click("mark what was suggested")
   expect are_drawn(tab, "marked", ["19h 0°", "20h 0°"])
+}
+
+test "a first order that was followed from the sample is the one that's marked" {
+  set_time_limit(2m)
+
+  evening = open_tab("/")
+  order = evening.texts(css(".plan li strong"))
+  evening.close()
+  wait(12h)
+  tab = open_tab("/")
+  tab.click("Log a session")
+  tab.click("mark what was suggested")
+  expect order.size == 9 and are_drawn(tab, "marked", order.map(name => name[..]))
 }
 
 test "the chart's horizon is that of the stop that's shown" {
