@@ -1,7 +1,9 @@
-import test_tabs { BrowserTab, css, wait }
-import ../rules/fixtures { japan, kochi }
+import json
+import test_tabs { BrowserTab, css, open_tab, wait }
+import ../rules/fixtures { japan, kochi, sweep }
 import ../rules/observatory { Observatory }
 import ../rules/patches { Patch }
+import ../rules/plan { Pace }
 import ../rules/settings { Settings, usual }
 import ../steps { are_drawn, fill_session, open_notebook, store_settings }
 
@@ -65,6 +67,36 @@ test "what's marked as suggested after dawn is the order that was shown before i
   fill_session(tab, "2027-03-02", "03:51", "05:01", "12")
   tab.click("mark what was suggested")
   expect are_drawn(tab, "marked", order[1..8].map(name => name[..]))
+}
+
+// Each of these gives another order for a morning that's worked out again.
+type Change = log_earlier_session | delete_session | raise_horizon | slow_down
+
+test "whatever changes once the turns have begun, what's marked is the order that was followed" {
+  set_time_limit(2m)
+
+  evening = open_notebook([sweep("2027-02-28 04:00", patches.all.filter(it => it.hour == 19))])
+  order = evening.texts(css(".plan li strong"))
+  evening.close()
+
+  // It's 05:20, in the last turn, or else 06:00, after dawn.
+  wait(each(11h + 20m, 12h))
+  tab = open_tab("/")
+  match each(Change.log_earlier_session, :delete_session, :raise_horizon, :slow_down) {
+    :log_earlier_session => {
+      late = sweep("2027-03-01 04:00", patches.all.filter(it => order.has(it.name())))
+      tab.store_file("sessions/{late.id}", json.encode(late).bytes)
+    }
+    :delete_session => tab.click("Delete 2027-02-28 04:00–05:00")
+    :raise_horizon => store_settings(tab, Settings { ..usual, place: valley })
+    :slow_down =>
+      store_settings(tab, Settings { ..usual, pace: Pace { patch_count: 3, minutes_each: 25 } })
+  }
+
+  tab.click("Log a session")
+  fill_session(tab, "2027-03-02", "03:55", "05:20", "12")
+  tab.click("mark what was suggested")
+  expect order.size == 9 and are_drawn(tab, "marked", order.map(name => name[..]))
 }
 
 // Adelaide's clocks are 10½ hours ahead in summer, and there the Sun is 17° down until 05:40.
