@@ -13,7 +13,7 @@ pub type PatchMinutes = Int where 2 <= it <= 60, "Enter from 2 to 60 minutes."
 
 pub data Pace is Json { patch_count: PatchCount, minutes_each: PatchMinutes }
 
-pub data Stop { patch: Patch, span: Span }
+pub data Stop is Json { patch: Patch, span: Span }
 
 // What's known of the sky so far, which decides what's worth a look.
 pub data History { coverage: Coverage, emerging: List<Patch> }

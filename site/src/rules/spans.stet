@@ -13,6 +13,8 @@ pub const all_time = Span { start: Int.min_value(), end: Int.max_value() }
 
 pub fn Span.length(self) -> Int { @end - @start }
 
+pub fn Span.overlaps(self, other: Span) -> Bool { @start < other.end and other.start < @end }
+
 spec fn is_covered(spans: [Span], minute: Int) -> Bool {
   any span in spans { span.start <= minute < span.end }
 }

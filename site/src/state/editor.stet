@@ -1,7 +1,6 @@
 // The session that's being logged or corrected.
 import page
 import ../rules/draft { Draft, Mistake, Times }
-import ../rules/mornings { Morning }
 import ../rules/patches { Patch }
 import ../rules/sessions { Magnitude, Session }
 import ../rules/spans { Span }
@@ -54,13 +53,7 @@ pub fn read(typed: Draft) -> Session {
 }
 
 // By the time a session is logged, the page has moved on to the next morning's plan.
-pub fn suggested_during(times: Times) -> List<Patch> {
-  span = span_of(times)
-  stops = outlook.plan_for(Morning(observer.place, span.end))
-  stops
-    .filter(stop => span.start < stop.span.end and stop.span.start < span.end)
-    .map(it => it.patch)
-}
+pub fn suggested_during(times: Times) -> List<Patch> { outlook.suggested_during(span_of(times)) }
 
 // A session of the usual length, which is either ending now or ended at the last dawn.
 fn likely_span() -> Span {

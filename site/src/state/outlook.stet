@@ -1,9 +1,11 @@
 // The morning that's being planned, and what follows from it.
+import storage
 import ../rules/coverage { Coverage }
 import ../rules/mornings { Morning }
-import ../rules/patches
+import ../rules/patches { Patch }
 import ../rules/plan { History, Stop }
 import ../rules/spans { Minute, Span }
+import ../rules/suggested
 import ./notebook
 import ./observer
 import ./site_clock
@@ -39,7 +41,20 @@ pub live shown_stop: Stop? = @stops.first_where(stop => @picked == stop)
 
 pub live shown_time: Minute = @shown_stop?.span.start else @morning.end()
 
-pub fn plan_for(chosen: Morning) -> List<Stop> {
+// The observer didn't ask for this to be saved, so a failure isn't worth a notice.
+live told = storage.slot("suggested", List<Stop>(), shows_notice: false)
+
+task note_the_order {
+  run while notebook.is_loaded and @days_ahead == 0
+  restart on @stops
+
+  (shown, now) = (@stops, site_clock.now)
+  @told.change(kept => kept = suggested.updated(kept, shown, now))
+}
+
+pub fn suggested_during(span: Span) -> List<Patch> { suggested.patches_during(@told.value, span) }
+
+fn plan_for(chosen: Morning) -> List<Stop> {
   // The horizon and the Sun's depth that each stop keeps to are the ones in the settings.
   spec own = observer.chosen.place
   claim every stop in result {

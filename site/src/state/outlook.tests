@@ -99,6 +99,22 @@ test "whatever changes once the turns have begun, what's marked is the order tha
   expect order.size == 9 and are_drawn(tab, "marked", order.map(name => name[..]))
 }
 
+test "an order that's first seen half way through is the log's own, and outlasts a look ahead" {
+  set_time_limit(2m)
+
+  open_notebook([sweep("2027-02-28 04:00", patches.all.filter(it => it.hour == 19))]).close()
+  wait(34h + 30m)
+  night = open_tab("/")
+  order = night.texts(css(".plan li strong"))
+  night.click("Morning after")
+  night.close()
+  wait(1h)
+  tab = open_tab("/")
+  tab.click("Log a session")
+  tab.click("mark what was suggested")
+  expect order.size == 9 and are_drawn(tab, "marked", order.map(name => name[..]))
+}
+
 // Adelaide's clocks are 10½ hours ahead in summer, and there the Sun is 17° down until 05:40.
 test "the order's times are those of the site's clock, on each morning" {
   place = Observatory { latitude: -34.93, longitude: 138.6, horizon: 25, sun_depth: 17 }
