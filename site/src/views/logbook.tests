@@ -92,3 +92,14 @@ test "a form that was left open can't rub out the haze that another tab has note
   tab.click("Save session")
   expect other.texts(css("tbody tr")) == ["Feb 27, 2027 04:00–05:00 1 h 00 min 2 11.5 Hazy Owl"]
 }
+
+test "Undo can't rub out the haze that another tab has noted since" {
+  (tab, other) = (open_notebook([three_sessions()[2]]), open_tab("/"))
+  other.click("Correct 2027-02-27 04:00–05:00")
+  other.click("Haze or cloud got in the way")
+  tab.click("Delete 2027-02-27 04:00–05:00")
+  other.click("Save session")
+  tab.click("Undo")
+  expect tab.texts(css("tbody tr")) == ["Feb 27, 2027 04:00–05:00 1 h 00 min 2 11.5 Hazy"]
+  expect tab.is_visible("That session is back already, so nothing was changed.")
+}
