@@ -29,6 +29,11 @@ claim before notebook.save(session) {
     or any notebook.find(_) returned some(deleted) { deleted == session }
 }
 
+// The only session that's ever saved over is the version that the observer opened to correct.
+claim before notebook.save(session) {
+  notebook.find(session.id) is none or notebook.find(session.id) == editor.original
+}
+
 // Until the log has loaded, every session seems to be missing, and a restore would save over it.
 claim before notebook.restore(_) { notebook.is_loaded }
 

@@ -24,10 +24,10 @@ pub view SessionForm(opened: Draft) {
 
     // The form is read afresh, so that the claim in app.stet sees the session being made.
     :ready(session) = reading_of(@typed) else return
+    editor.save(session)
     toasts.show(
       "Saved a {session.depth().name} sweep of {words.patch_count(session.patches.size)}."
     )
-    editor.save(session)
   }
 
   <form class="panel" aria-label="Session" on.submit={save()}>
