@@ -28,11 +28,18 @@ pub fn save(session: Session) {
   if not @has_begun.value { put_sample_away() }
 }
 
+// Returns false, and changes nothing, if the log has some version of the session already.
+pub fn add(session: Session) -> Bool {
+  if find(session.id) is not none { return false }
+  save(session)
+  true
+}
+
 // Returns how many sessions were added.
 pub fn restore(found: Backup) -> Int {
-  missing = found.missing_from(@own)
-  for session in missing { save(session) }
-  Set.of(missing.map(session => session.id)).size
+  var added = 0
+  for session in found.missing_from(@own) { added += Int(add(session)) }
+  added
 }
 
 pub fn find(id: Str) -> Session? { @records.all.get(id) }

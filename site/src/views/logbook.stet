@@ -49,7 +49,10 @@ action delete(id: Text) {
   session = notebook.find(id) else return
   notebook.remove(id)
   message = "Deleted the session of {words.date(session.span.start)}."
-  if await toasts.show_with_button(message, "Undo") { notebook.save(session) }
+  if not await toasts.show_with_button(message, "Undo") { return }
+  if not notebook.add(session) {
+    toasts.show("That session is back already, so nothing was changed.")
+  }
 }
 
 pub view Logbook() {
