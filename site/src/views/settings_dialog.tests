@@ -1,5 +1,5 @@
 import json
-import test_tabs { BrowserTab, css, role }
+import test_tabs { BrowserTab, css, open_tab, role }
 import ../rules/fixtures { sweep }
 import ../rules/observatory { Observatory }
 import ../rules/patches
@@ -123,4 +123,18 @@ test "lowering the standard doesn't make an old hazy sweep deep, even if it's sa
   tab.type("Faintest stars", "9")
   tab.click("Save session")
   expect are_drawn(tab, "hazy", ["17h 0°"]) and are_drawn(tab, "age-fresh", ["19h 0°"])
+}
+
+test "a dialog that was left open can't lower the horizon that another tab has raised" {
+  (tab, other) = (open_notebook([]), open_tab("/"))
+  tab.click(css("#site"))
+  change(other, "Horizon height, °", "30")
+  tab.type("Patches a morning", "5")
+  tab.click("Save settings")
+  expect saved_settings(tab)?.place.horizon == 30
+  expect tab.is_visible("Your settings were changed in another tab. Cancel, and open this again.")
+
+  tab.click("Cancel")
+  change(tab, "Patches a morning", "5")
+  expect saved_settings(tab)?.place.horizon == 30 and saved_settings(tab)?.pace.patch_count == 5
 }
