@@ -4,6 +4,7 @@ import ../rules/fixtures { sweep }
 import ../rules/observatory { Observatory }
 import ../rules/patches
 import ../rules/plan { Pace }
+import ../rules/settings { usual }
 import ../steps { are_drawn, mark_by_keys, open_notebook }
 
 with test_tabs
@@ -137,4 +138,19 @@ test "a dialog that was left open can't lower the horizon that another tab has r
   tab.click("Cancel")
   change(tab, "Patches a morning", "5")
   expect saved_settings(tab)?.place.horizon == 30 and saved_settings(tab)?.pace.patch_count == 5
+}
+
+test "no setting that's saved while the dialog is open is lost, even if this tab slept through it" {
+  tab = open_notebook([])
+  tab.click(css("#site"))
+  newer = each(
+    Settings { ..usual, site_name: "Geisei" },
+    Settings { ..usual, zone: "Asia/Seoul" },
+    Settings { ..usual, place: Observatory { ..usual.place, sun_depth: 18 } },
+    Settings { ..usual, pace: Pace { ..usual.pace, minutes_each: 5 } },
+    Settings { ..usual, deep_limit: 12.0 },
+  )
+  tab.store(:local, "settings", json.encode(newer), is_heard: each(true, false))
+  tab.click("Save settings")
+  expect saved_settings(tab) == newer
 }
