@@ -9,7 +9,11 @@ pub live has_chosen = @saved.found is not none
 pub live is_unreadable = @saved.is_unreadable
 pub live place = @chosen.place
 
-pub fn choose(changed: Settings) {
+// Returns false, and saves nothing, if the settings are no longer those that were `seen`.
+pub fn choose(changed: Settings, seen: Settings) -> Bool {
+  @saved.read_again()
+  if @chosen != seen { return false }
+
   // A slot won't save its default over text that it can't read, so that text has to go first.
   if @is_unreadable and changed == usual {
     _ = Storage.set(:local, "settings", none)
@@ -17,4 +21,5 @@ pub fn choose(changed: Settings) {
   }
 
   @saved.set(changed)
+  true
 }

@@ -26,7 +26,7 @@ action restore(file: File) {
   }
 
   added = notebook.restore(found)
-  if not observer.has_chosen { observer.choose(found.settings) }
+  if not observer.has_chosen { _ = observer.choose(found.settings, observer.chosen) }
   toasts.show("Added {added.with_noun("session", "sessions")} from the backup.")
 }
 

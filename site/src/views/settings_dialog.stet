@@ -10,14 +10,14 @@ import ../state/observer
 import ../state/site_clock
 
 pub view SettingsDialog(on.close) {
+  var seen = observer.chosen
   var typed = observer.chosen
   live is_zone_known = site_clock.is_known_zone(@typed.zone)
 
   fn save() {
     if not @is_zone_known { return Window.focus("zone") }
     if @typed.site_name.is_blank() { @typed.site_name = "My site" }
-    observer.choose(@typed)
-    on.close()
+    if observer.choose(@typed, @seen) { on.close() }
   }
 
   <Dialog aria-label="Site and habits" on.close={on.close()}>
@@ -29,6 +29,11 @@ pub view SettingsDialog(on.close) {
       }
       <h2>"How you sweep"</h2>
       <HabitFields typed={edit @typed}/>
+      if observer.chosen != @seen {
+        <p class="danger" role="alert">
+          "Your settings were changed in another tab. Cancel, and open this again."
+        </p>
+      }
       <footer>
         <button class="primary">"Save settings"</button>
         <button type="button" class="ghost" on.click={on.close()}>"Cancel"</button>

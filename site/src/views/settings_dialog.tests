@@ -154,3 +154,11 @@ test "no setting that's saved while the dialog is open is lost, even if this tab
   tab.click("Save settings")
   expect saved_settings(tab) == newer
 }
+
+test "settings can be changed again and again on a device that's too full to keep them" {
+  tab = open_notebook([])
+  tab.set_storage_full(true)
+  change(tab, "Patches a morning", "3")
+  change(tab, "Minutes a patch", "25")
+  expect tab.texts(css(".plan .when")) == ["04:10", "04:35", "05:00"]
+}
