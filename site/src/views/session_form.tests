@@ -125,3 +125,14 @@ test "a first session can't overlap the sample" {
   fill_session(tab, "2027-02-28", "04:30", "05:20", "12")
   expect tab.texts(css(".verdict p")) == ["50 min. This counts as a deep sweep."]
 }
+
+test "the browser asks before a session that isn't saved is lost, and not once it's settled" {
+  tab = open_notebook([])
+  mark_by_keys(tab)
+  tab.type("Faintest stars", "12")
+  tab.type("Notes", "A smudge near Altair")
+  button = each(none, some("Save session"), some("Discard"))
+  if button is some(label) { tab.click(label) }
+  tab.reload()
+  expect tab.browser_messages().has("Leave site?") == (button is none)
+}
