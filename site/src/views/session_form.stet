@@ -1,3 +1,4 @@
+import router
 import widgets/toasts
 import ../rules/draft { Draft, Mistake, Times }
 import ../rules/sessions { Session }
@@ -18,6 +19,10 @@ pub view SessionForm(opened: Draft) {
   var typed = opened
   var has_tried = false
   live reading = reading_of(@typed)
+
+  task guard_against_leaving {
+    await router.ask_before_leaving("Leave without saving this session?")
+  }
 
   fn save() {
     @has_tried = true
