@@ -4,7 +4,7 @@ import ../rules/draft { Mistake }
 import ../rules/fixtures { sweep }
 import ../rules/patches
 import ../rules/settings { Settings }
-import ../steps { are_drawn, mark_by_keys, open_notebook, totals }
+import ../steps { are_drawn, mark_by_keys, open_notebook, store_settings, stored_session, totals }
 
 with test_tabs
 
@@ -102,4 +102,16 @@ test "Undo can't rub out the haze that another tab has noted since" {
   tab.click("Undo")
   expect tab.texts(css("tbody tr")) == ["Feb 27, 2027 04:00–05:00 1 h 00 min 2 11.5 Hazy"]
   expect tab.is_visible("That session is back already, so nothing was changed.")
+}
+
+test "moving the site during a correction doesn't move the session" {
+  session = three_sessions()[2]
+  tab = open_notebook([session])
+  tab.click("Correct 2027-02-27 04:00–05:00")
+  tab.click(css("#site"))
+  tab.type("Time zone", "America/Phoenix")
+  tab.click("Save settings")
+  tab.type("To", "05:05")
+  tab.click("Save session")
+  expect stored_session(tab, session.id)?.span.start == session.span.start
 }
