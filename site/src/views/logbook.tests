@@ -4,6 +4,7 @@ import ../rules/draft { Mistake }
 import ../rules/fixtures { sweep }
 import ../rules/patches
 import ../rules/settings { Settings }
+import ../rules/spans { Span }
 import ../steps { are_drawn, mark_by_keys, open_notebook, store_settings, stored_session, totals }
 
 with test_tabs
@@ -114,4 +115,26 @@ test "moving the site during a correction doesn't move the session" {
   tab.type("To", "05:05")
   tab.click("Save session")
   expect stored_session(tab, session.id)?.span.start == session.span.start
+}
+
+test "a correction moves just the times that were changed, on the clock that the form names" {
+  session = three_sessions()[2]
+  tab = open_notebook([session])
+  tab.click("Correct 2027-02-27 04:00–05:00")
+  store_settings(tab, Settings {
+    ..settings.usual,
+    zone: each("Europe/Paris", "Australia/Adelaide"),
+  })
+
+  (field, text, start_moves, end_moves) = each(
+    ("From", "03:40", -20, 0),
+    ("To", "05:05", 0, 5),
+    ("Date it began", "2027-02-26", -1440, -1440),
+  )
+  tab.type(field, text)
+  clock_named = tab.texts(css("form .pair small"))
+  tab.click("Save session")
+  expect stored_session(tab, session.id)?.span
+    == Span { start: session.span.start + start_moves, end: session.span.end + end_moves }
+  expect clock_named == ["Asia/Tokyo time"]
 }
