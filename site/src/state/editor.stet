@@ -13,9 +13,13 @@ import ./site_clock
 // What the form starts with. It's none while the form is closed.
 pub var opened: Draft? = none
 pub var original: Session? = none
+var original_zone: Text? = none
 
 pub live is_open = @opened is not none
 pub live deep_limit: Magnitude = @original?.deep_limit else observer.chosen.deep_limit
+
+// A correction stays on the clock that its times were filled in from, even if the site is moved.
+pub live zone: Text = @original_zone else site_clock.zone
 
 pub fn open_new() {
   if not @is_open {
@@ -24,7 +28,7 @@ pub fn open_new() {
 }
 
 pub fn open_existing(session: Session) {
-  @original = session
+  (@original, @original_zone) = (session, site_clock.zone)
   @opened = Draft {
     id: session.id,
     times: times_of(session.span),
@@ -37,7 +41,7 @@ pub fn open_existing(session: Session) {
 }
 
 pub fn close() {
-  (@opened, @original) = (none, none)
+  (@opened, @original, @original_zone) = (none, none, none)
   brush.mark_only([])
 }
 
@@ -75,7 +79,7 @@ fn times_of(span: Span) -> Times {
 fn span_of(times: Times) -> Span {
   // An hour repeats when the clocks go back, so reading untouched times again could move them.
   if @original is some(session) and @opened?.times == times { return session.span }
-  start = site_clock.minute_at(times.date, times.from) else fail Mistake.no_time
-  end = site_clock.minute_at(times.end_date(), times.to) else fail Mistake.no_time
+  start = site_clock.minute_at(times.date, times.from, @zone) else fail Mistake.no_time
+  end = site_clock.minute_at(times.end_date(), times.to, @zone) else fail Mistake.no_time
   draft.checked_span(start, end, site_clock.now)
 }

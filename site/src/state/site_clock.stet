@@ -39,6 +39,6 @@ pub fn text(minute: Minute) -> Text {
   "{shown.hour.zero_pad(2)}:{shown.minute.zero_pad(2)}"
 }
 
-pub fn minute_at(date: Date?, of_day: TimeOfDay?) -> Minute? {
-  (try locale.moment_at(try date, try of_day, zone: @zone)).ms().floor_div(ms_per_minute)
+pub fn minute_at(date: Date?, of_day: TimeOfDay?, in_zone: Str) -> Minute? {
+  (try locale.moment_at(try date, try of_day, zone: in_zone)).ms().floor_div(ms_per_minute)
 }

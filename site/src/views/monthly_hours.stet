@@ -11,8 +11,8 @@ data Bar { month: YearMonth, minutes: Int }
 
 fn bar_for(month: YearMonth) -> Bar? {
   midnight = TimeOfDay.of(0, 0, 0)
-  start = try site_clock.minute_at(month.first_day(), midnight)
-  end = try site_clock.minute_at(month.last_day().plus_days(1), midnight)
+  start = try site_clock.minute_at(month.first_day(), midnight, site_clock.zone)
+  end = try site_clock.minute_at(month.last_day().plus_days(1), midnight, site_clock.zone)
   Bar { month, minutes: sessions.minutes_searched(notebook.shown, Span { start, end }) }
 }
 

@@ -6,7 +6,6 @@ import ../state/brush
 import ../state/editor
 import ../state/notebook
 import ../state/observer
-import ../state/site_clock
 import ./words
 
 type Reading = ready(Session) | mistaken(Mistake)
@@ -46,7 +45,7 @@ pub view SessionForm(opened: Draft) {
     <div class="pair">
       <label>"From" <input type="time" value={edit @typed.times.from}/></label>
       <label>"To" <input type="time" value={edit @typed.times.to}/></label>
-      <small class="muted">"{site_clock.zone} time"</small>
+      <small class="muted">"{editor.zone} time"</small>
     </div>
     <label>
       "Faintest stars"
