@@ -37,6 +37,8 @@ claim before notebook.save(session) {
 // Until the log has loaded, every session seems to be missing, and a restore would save over it.
 claim before notebook.restore(_) { notebook.is_loaded }
 
+with site_clock.WallClock = site_clock.DeviceClock {}
+
 const config = site.Config { permissions: [:feature(:geolocation)] }
 
 view Page() {

@@ -7,6 +7,18 @@ import ./observer
 
 const ms_per_minute = 60_000
 
+// The date and time, which go on while a sleeping device's timers stand still. It's a port so that
+// a test can do the same.
+pub port WallClock {
+  now() -> Moment
+}
+
+pub data DeviceClock {}
+
+pub DeviceClock is WallClock {
+  fn now(self) -> Moment { Clock.now() }
+}
+
 pub var now = read()
 pub live next_morning = Morning.next(observer.place, @now)
 
@@ -20,7 +32,7 @@ task keep_time {
   }
 }
 
-fn read() -> Minute { Clock.now().ms().floor_div(ms_per_minute) }
+fn read() -> Minute { WallClock.now().ms().floor_div(ms_per_minute) }
 
 pub fn is_known_zone(name: Str) -> Bool {
   not name.is_empty() and locale.utc_offset(Moment.epoch(), zone: name) is not none
