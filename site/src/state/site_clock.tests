@@ -1,6 +1,7 @@
-import test_tabs
-import ../rules/fixtures { japan }
-import ../steps { open_notebook }
+import test_tabs { css }
+import ../rules/fixtures { japan, sweep }
+import ../rules/patches
+import ../steps { are_drawn, fill_session, mark_by_keys, open_notebook }
 
 type StoppedClock { minute: Minute }
 
@@ -15,4 +16,34 @@ test "a device that has just woken logs this morning's session, and not yesterda
   tab.click("Log a session")
   expect ["Date it began", "From", "To"].map(field => tab.value(field))
     == ["2027-03-02", "03:55", "05:25"]
+}
+
+type FirstStep = open_form | mark_a_patch | save_open_form | delete_a_session
+
+test "whatever is done first on waking, the morning is logged as it was swept"
+    with test_tabs, WallClock = StoppedClock { minute: japan("2027-03-01 18:00") } {
+  tab = open_notebook([sweep("2027-02-28 04:00", patches.all.filter(it => it.hour == 19))])
+  order = tab.texts(css(".plan li strong"))
+  first = each(FirstStep.open_form, :mark_a_patch, :save_open_form, :delete_a_session)
+  if first == :save_open_form { mark_by_keys(tab) }
+
+  WallClock.minute = japan("2027-03-02 05:30")
+  match first {
+    :open_form => tab.click("Log a session")
+    :mark_a_patch => mark_by_keys(tab)
+    :save_open_form => fill_session(tab, "2027-03-02", "03:55", "05:25", "12")
+    :delete_a_session => {
+      tab.click("Delete 2027-02-28 04:00–05:00")
+      tab.click("Log a session")
+    }
+  }
+
+  if first is :open_form | :delete_a_session {
+    tab.click("mark what was suggested")
+    expect are_drawn(tab, "marked", order.map(name => name[..]))
+  }
+
+  tab.type("Faintest stars", "12")
+  tab.click("Save session")
+  expect tab.texts(css("tbody tr"))[0].starts_with("Mar 2, 2027 03:55–05:25")
 }
