@@ -22,9 +22,9 @@ pub live deep_limit: Magnitude = @original?.deep_limit else observer.chosen.deep
 pub live zone: Text = @original_zone else site_clock.zone
 
 pub fn open_new() {
-  if not @is_open {
-    @opened = Draft { id: page.uuid(), times: times_of(likely_span()) }
-  }
+  if @is_open { return }
+  site_clock.catch_up()
+  @opened = Draft { id: page.uuid(), times: times_of(likely_span()) }
 }
 
 pub fn open_existing(session: Session) {

@@ -48,6 +48,7 @@ task note_the_order {
   run while notebook.is_loaded and @days_ahead == 0
   restart on @stops
 
+  site_clock.catch_up()
   (shown, now) = (@stops, site_clock.now)
   @told.change(kept => kept = suggested.updated(kept, shown, now))
 }

@@ -28,9 +28,13 @@ pub live zone: Text = if is_known_zone(observer.chosen.zone) { observer.chosen.z
 task keep_time {
   loop {
     await sleep(1m - Duration.from_ms(Clock.now().ms().floor_mod(ms_per_minute)))
-    @now = read()
+    catch_up()
   }
 }
+
+// For up to a minute after the device wakes, `now` is when it fell asleep. So call this before the
+// time decides anything that's saved.
+pub fn catch_up() { @now = read() }
 
 fn read() -> Minute { WallClock.now().ms().floor_div(ms_per_minute) }
 

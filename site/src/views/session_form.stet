@@ -6,6 +6,7 @@ import ../state/brush
 import ../state/editor
 import ../state/notebook
 import ../state/observer
+import ../state/site_clock
 import ./words
 
 type Reading = ready(Session) | mistaken(Mistake)
@@ -25,6 +26,7 @@ pub view SessionForm(opened: Draft) {
 
   fn save() {
     @has_tried = true
+    site_clock.catch_up()
 
     // The form is read afresh, so that the claim in app.stet sees the session being made.
     :ready(session) = reading_of(@typed) else return
