@@ -1,5 +1,6 @@
 import test_tabs { css, open_tab }
 import ../rules/fixtures { sweep }
+import ../rules/plan { Pace }
 import ../rules/settings { Settings, usual }
 import ../steps {
   are_drawn, drag, fill_session, mark_by_keys, open_notebook, spot, store_settings, totals,
@@ -135,4 +136,12 @@ test "the browser asks before a session that isn't saved is lost, and not once i
   if button is some(label) { tab.click(label) }
   tab.reload()
   expect tab.browser_messages().has("Leave site?") == (button is none)
+}
+
+test "a pace that's too long for the night doesn't fill the form with hours of daylight" {
+  tab = open_notebook([])
+  store_settings(tab, Settings { ..usual, pace: Pace { patch_count: 24, minutes_each: 60 } })
+  tab.click("Log a session")
+  expect ["Date it began", "From", "To"].map(field => tab.value(field))
+    == ["2027-03-01", "00:26", "05:26"]
 }
