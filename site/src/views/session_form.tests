@@ -1,4 +1,4 @@
-import test_tabs { css, open_tab }
+import test_tabs { css, open_tab, wait }
 import ../rules/fixtures { sweep }
 import ../rules/plan { Pace }
 import ../rules/settings { Settings, usual }
@@ -144,4 +144,19 @@ test "a pace that's too long for the night doesn't fill the form with hours of d
   tab.click("Log a session")
   expect ["Date it began", "From", "To"].map(field => tab.value(field))
     == ["2027-03-01", "00:26", "05:26"]
+}
+
+test "at any pace, the form opens after dawn on the times that the order took" {
+  set_time_limit(2m)
+
+  (patch_count, minutes_each) = each((1, 2), (24, 13), (24, 14), (6, 60))
+  evening = open_notebook([])
+  store_settings(evening, Settings { ..usual, pace: Pace { patch_count, minutes_each } })
+  first_turn = evening.texts(css(".plan .when"))[0]
+  evening.close()
+  wait(12h)
+  tab = open_tab("/")
+  tab.click("Log a session")
+  expect ["Date it began", "From", "To"].map(field => tab.value(field))
+    == ["2027-03-02", first_turn, "05:25"]
 }
