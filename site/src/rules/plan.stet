@@ -13,6 +13,12 @@ pub type PatchMinutes = Int where 2 <= it <= 60, "Enter from 2 to 60 minutes."
 
 pub data Pace is Json { patch_count: PatchCount, minutes_each: PatchMinutes }
 
+// The turns that fit between the middle of the night and dawn, or one turn if none does.
+pub fn Pace.span_on(self, morning: Morning) -> Span {
+  turns = ((morning.end() - morning.midnight) / @minutes_each).clamp(1, @patch_count)
+  Span { start: morning.end() - turns * @minutes_each, end: morning.end() }
+}
+
 pub data Stop is Json { patch: Patch, span: Span }
 
 // What's known of the sky so far, which decides what's worth a look.

@@ -59,13 +59,12 @@ pub fn read(typed: Draft) -> Session {
 // By the time a session is logged, the page has moved on to the next morning's plan.
 pub fn suggested_during(times: Times) -> List<Patch> { outlook.suggested_during(span_of(times)) }
 
-// A session of the usual length, which is either ending now or ended at the last dawn.
+// The morning's turns so far, or the last morning's if they haven't begun.
 fn likely_span() -> Span {
-  length = observer.chosen.pace.patch_count * observer.chosen.pace.minutes_each
-  start = site_clock.next_morning.end() - length
+  pace = observer.chosen.pace
+  start = pace.span_on(site_clock.next_morning).start
   if start < site_clock.now { return Span { start, end: site_clock.now } }
-  end = site_clock.next_morning.plus_days(observer.place, -1).end()
-  Span { start: end - length, end }
+  pace.span_on(site_clock.next_morning.plus_days(observer.place, -1))
 }
 
 fn times_of(span: Span) -> Times {
