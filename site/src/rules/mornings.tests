@@ -71,3 +71,12 @@ test "between the polar circles, midnight is when the Sun is lowest, and dawn is
     expect place.sun_altitude(dawn) <= limit < place.sun_altitude(dawn + 1)
   }
 }
+
+// From Hamamatsu, all of a patch at −50° clears the horizon for only a few minutes.
+test "a patch that just skims the southern horizon is still new a week after it emerged" {
+  hamamatsu = Observatory { ..kochi, latitude: 34.71, longitude: 137.73 }
+  for (date, in_days) in [("2027-04-12", 0), ("2027-04-19", -7)] {
+    found = emergences(hamamatsu, Morning(hamamatsu, japan("{date} 00:00")), 10)
+    expect found.has(Emergence { patch: patches.at(17, 4), in_days })
+  }
+}
