@@ -80,3 +80,26 @@ test "a patch that just skims the southern horizon is still new a week after it 
     expect found.has(Emergence { patch: patches.at(17, 4), in_days })
   }
 }
+
+test "every patch that rises into reach is announced, and is then out for 14 mornings" {
+  set_time_limit(2m)
+
+  (latitude, horizon) = each((33.56, 6), (34.71, 5), (26.21, 3), (48.85, 0), (-34.93, 24))
+  place = Observatory { ..kochi, latitude, horizon }
+  start = Morning(place, japan(each("2027-03-15 00:00", "2027-09-15 00:00")))
+  days = List.filled_by(42, day => start.plus_days(place, day))
+  listed = days.map(morning => emergences(place, morning, 10))
+  var count = 0
+  for day in 14..28 {
+    (before, first) = (days[day - 1].end() - 10, days[day].end() - 10)
+    for patch in patches.all {
+      if place.is_up(patch, before) or not place.is_up(patch, first) { continue }
+      if not place.is_rising(patch, first) { continue }
+      count += 1
+      expect listed[day - 14..day].all(found => found.any(it => it.patch == patch))
+      expect listed[day..day + 14].all(found => found.any(it => it.patch == patch and it.is_out()))
+    }
+  }
+
+  expect count > 0
+}
