@@ -73,18 +73,23 @@ pub fn emergences(place: Observatory, morning: Morning, minutes_needed: Int) -> 
 
 // `last_chances` has a time for each morning, with this morning's in the middle.
 fn emergence(place: Observatory, patch: Patch, last_chances: [Minute?]) -> Emergence? {
-  (past, coming) = (last_chances[..emerging_days], last_chances[emerging_days..])
-  first = if is_in_reach(place, patch, coming[0]) {
-    (try past.find_last_where(time => not is_in_reach(place, patch, time))) + 1
-  } else {
-    (try coming.find_where(time => is_in_reach(place, patch, time))) + emerging_days
-  }
+  counts = List.filled_by(2 * emerging_days, index => index + 1 - emerging_days)
+  arrivals = counts.filter(in_days => {
+    index = in_days + emerging_days
+    rises_into_reach(place, patch, last_chances[index - 1], last_chances[index])
+  })
 
-  // When dawn comes much earlier each day, it uncovers sky in the west, which is hardly new.
-  if not place.is_rising(patch, try last_chances[first]) { return none }
-  Emergence { patch, in_days: first - emerging_days }
+  Emergence { patch, in_days: try (arrivals.last_where(it => it <= 0) else arrivals.first()) }
 }
 
-fn is_in_reach(place: Observatory, patch: Patch, last_chance: Minute?) -> Bool {
-  last_chance is some(time) and place.is_up(patch, time)
+// When dawn comes much earlier each day, it uncovers sky in the west, which is hardly new.
+fn rises_into_reach(
+  place: Observatory,
+  patch: Patch,
+  day_before: Minute?,
+  last_chance: Minute?,
+) -> Bool {
+  time = last_chance else return false
+  if not place.is_rising(patch, time) or not place.is_up(patch, time) { return false }
+  not (day_before is some(earlier) and place.is_up(patch, earlier))
 }
