@@ -67,6 +67,18 @@ test "damaged settings aren't swapped for Kōchi's in silence" {
   expect tab.count(css(".notice[role=alert]")) == 0
 }
 
+test "a copy of damaged settings is kept, whatever is saved in their place" {
+  damaged =
+    json.encode(Settings { ..usual, site_name: "Geisei" }).replace(`"horizon":5`, `"horizon":65`)
+  tab = open_notebook([])
+  tab.store(:local, "settings", damaged)
+  tab.reload()
+  tab.click(css("#site"))
+  tab.type("Horizon height, °", each("20", "5"))
+  tab.click("Save settings")
+  expect tab.stored(:local, "settings.unread") == damaged
+}
+
 test "the page says so if it has to give the order's times in UTC" {
   tab = open_notebook([])
   store_settings(tab, Settings { ..usual, zone: "Asia/Edo" })
