@@ -14,8 +14,10 @@ pub fn choose(changed: Settings, seen: Settings) -> Bool {
   @saved.read_again()
   if @chosen != seen { return false }
 
-  // A slot won't save its default over text that it can't read, so that text has to go first.
+  // A slot won't save its default over text that it can't read, so that text is moved first, to
+  // where the slot would have put it.
   if @is_unreadable and changed == usual {
+    _ = Storage.set(:local, "settings.unread", Storage.get(:local, "settings"))
     _ = Storage.set(:local, "settings", none)
     @saved.read_again()
   }
