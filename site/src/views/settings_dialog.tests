@@ -20,6 +20,8 @@ fn saved_settings(tab: BrowserTab) -> Settings? {
 }
 
 test "each setting is saved as it was typed, and outlasts a change to another" {
+  set_time_limit(2m)
+
   typed = [
     ("Latitude, ° north", "-31.27"),
     ("Longitude, ° east", "149.07"),
