@@ -72,6 +72,15 @@ test "restoring adds what's missing, and leaves the rest as it is" {
   expect tab.is_visible("Geisei")
 }
 
+test "a restore says so when the backup has a correction that the log lacks" {
+  deep = sweep("2027-02-28 04:00", [patches.at(17, 9)])
+  tab = open_notebook([deep])
+  hazy = Session { ..deep, had_haze: true }
+  choose_file(tab, json.encode(Backup { settings: settings.usual, sessions: [hazy] }))
+  expect tab.has_text(css(".toast"), "Added 0 sessions from the backup. 1 differs from yours.")
+  expect stored_session(tab, deep.id) == deep
+}
+
 test "a restore mends a session that can't be read" {
   tab = open_notebook([])
   session = sweep("2027-02-28 04:00", [])
