@@ -81,6 +81,30 @@ test "a restore says so when the backup has a correction that the log lacks" {
   expect stored_session(tab, deep.id) == deep
 }
 
+test "each of a backup's sessions ends up in the log, or is reported, whatever differs" {
+  set_time_limit(2m)
+
+  mine = sweep("2027-02-28 04:00", [patches.at(17, 9), patches.at(18, 9)])
+  theirs = each(
+    mine,
+    Session { ..mine, id: "another" },
+    Session { ..mine, span: Span { ..mine.span, start: mine.span.start - 1 } },
+    Session { ..mine, span: Span { ..mine.span, end: mine.span.end + 1 } },
+    Session { ..mine, patches: [patches.at(17, 9), patches.at(19, 9)] },
+    Session { ..mine, patches: mine.patches.reversed() },
+    Session { ..mine, faintest: 11.6 },
+    Session { ..mine, deep_limit: 10.9 },
+    Session { ..mine, had_haze: true },
+    Session { ..mine, notes: "Owl" },
+  )
+
+  tab = open_notebook([mine])
+  choose_file(tab, json.encode(Backup { settings: settings.usual, sessions: [theirs] }))
+  is_in_log = stored_session(tab, theirs.id) == theirs
+  expect tab.has_text(css(".toast"), "1 differs from yours.") == not is_in_log
+  expect stored_session(tab, mine.id) == mine
+}
+
 test "a restore mends a session that can't be read" {
   tab = open_notebook([])
   session = sweep("2027-02-28 04:00", [])
