@@ -6,12 +6,16 @@ import ./settings { Settings }
 pub data Backup { settings: Settings, sessions: List<Session> }
 pub Backup is Json { is_saved = true }
 
+pub spec fn Backup.has_one_version_each(self) -> Bool {
+  every one in @sessions {
+    every other in @sessions { one.id != other.id or one == other }
+  }
+}
+
 // It's none for a file with two versions of one session, since either could be the corrected one.
 pub fn read(text: Str) -> Backup? {
   claim if result is some(found) {
-    identical(result, json.try_decode<Backup>(text)) and every one in found.sessions {
-      every other in found.sessions { one.id != other.id or one == other }
-    }
+    identical(result, json.try_decode<Backup>(text)) and found.has_one_version_each()
   }
 
   found = try json.try_decode<Backup>(text)

@@ -4,6 +4,7 @@ import json
 import uploads { FileButton }
 import widgets/toasts
 import ../rules/backup { Backup }
+import ../rules/conflicts
 import ../state/notebook
 import ../state/observer
 import ../state/site_clock
@@ -27,7 +28,13 @@ action restore(file: File) {
 
   added = notebook.restore(found)
   if not observer.has_chosen { _ = observer.choose(found.settings, observer.chosen) }
-  toasts.show("Added {added.with_noun("session", "sessions")} from the backup.")
+  toasts.show(report(added, conflicts.between(notebook.own, found).size))
+}
+
+fn report(added: Int, differing: Int) -> Text {
+  start = "Added {added.with_noun("session", "sessions")} from the backup."
+  if differing == 0 { return start }
+  "{start} {differing.with_noun("differs", "differ")} from yours."
 }
 
 pub view BackupButtons() {

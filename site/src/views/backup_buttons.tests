@@ -68,8 +68,8 @@ test "restoring adds what's missing, and leaves the rest as it is" {
   tab.click("Save settings")
   older = Backup { settings: settings.usual, sessions: [kept, sweep("2027-02-28 04:00", [])] }
   choose_file(tab, json.encode(older))
-  expect tab.is_visible("Added 1 session from the backup.") and tab.is_visible("Corrected")
-  expect tab.is_visible("Geisei")
+  expect tab.is_visible("Added 1 session from the backup. 1 differs from yours.")
+  expect tab.is_visible("Corrected") and tab.is_visible("Geisei")
 }
 
 test "a restore says so when the backup has a correction that the log lacks" {
