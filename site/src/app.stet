@@ -8,10 +8,12 @@ import ./state/editor
 import ./state/notebook
 import ./state/observer
 import ./state/outlook
+import ./state/review
 import ./state/site_clock
 import ./views/logbook { Logbook }
 import ./views/morning_bar { MorningBar }
 import ./views/plan_panel { PlanPanel }
+import ./views/review_dialog { ReviewDialog }
 import ./views/session_form { SessionForm }
 import ./views/sky_chart { SkyChart }
 import ./views/top_bar { TopBar }
@@ -64,6 +66,7 @@ view Page() {
       <WatchLists/>
       <Logbook/>
     </main>
+    if not review.listed.is_empty() { <ReviewDialog/> }
     <tooltips.Tooltips/>
     <toasts.ToastList/>
   </div>

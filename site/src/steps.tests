@@ -1,6 +1,7 @@
 // Steps that the page tests share. Their clock starts at 18:00 in Japan, on Monday 1 March 2027.
 import json
 import test_tabs { BrowserTab, css, open_tab }
+import ./rules/backup { Backup }
 import ./rules/sessions { Session }
 import ./rules/settings { Settings }
 
@@ -23,6 +24,15 @@ pub fn store_settings(tab: BrowserTab, chosen: Settings) {
 
 pub fn stored_session(tab: BrowserTab, id: Str) -> Session? {
   json.try_decode<Session>((try tab.stored_file("sessions/{id}")).text())
+}
+
+pub fn choose_file(tab: BrowserTab, bytes: [u8]) {
+  tab.add_file("backup.json", "application/json", bytes)
+  tab.type(css("input[type=file]"), "backup.json")
+}
+
+pub fn restore_sessions(tab: BrowserTab, sessions: [Session]) {
+  choose_file(tab, json.encode(Backup { settings: settings.usual, sessions }))
 }
 
 pub fn totals(tab: BrowserTab) -> List<Text> { tab.texts(css(".totals dd")) }

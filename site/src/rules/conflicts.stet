@@ -32,3 +32,32 @@ pub fn between(log: [Session], found: Backup) -> List<Conflict> {
 
   differing.sorted_by(conflict => -conflict.mine.span.start)
 }
+
+pub table Aspect | label: Str {
+  times          | "date or times"
+  patches        | "patches"
+  marking_order  | "the order in which the patches were marked"
+  faintest       | "faintest stars"
+  deep_limit     | "deep magnitude"
+  haze           | "haze"
+  notes          | "notes"
+}
+
+pub fn Conflict.aspects(self) -> List<Aspect> {
+  // Whatever differs, there's something to name, even in a field that's added later.
+  claim if @mine.id == @theirs.id { result.is_empty() == (@mine == @theirs) }
+
+  (mine, theirs) = (@mine, @theirs)
+  var found = List<Aspect>()
+  if mine.span != theirs.span { found.push(:times) }
+  if mine.patches != theirs.patches {
+    is_reordered = mine.patches_beyond(theirs).is_empty() and theirs.patches_beyond(mine).is_empty()
+    found.push(if is_reordered { :marking_order } else { :patches })
+  }
+
+  if mine.faintest != theirs.faintest { found.push(:faintest) }
+  if mine.deep_limit != theirs.deep_limit { found.push(:deep_limit) }
+  if mine.had_haze != theirs.had_haze { found.push(:haze) }
+  if mine.notes != theirs.notes { found.push(:notes) }
+  found
+}

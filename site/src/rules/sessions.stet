@@ -42,3 +42,8 @@ pub fn minutes_searched(sessions: [Session], period: Span) -> Int {
 pub fn Session.minutes_shared(self, log: [Session]) -> Int {
   minutes_searched(log.filter(other => other.id != @id), @span)
 }
+
+// The patches that this covered and `other` didn't.
+pub fn Session.patches_beyond(self, other: Session) -> List<Patch> {
+  @patches.filter(patch => not other.patches.has(patch))
+}

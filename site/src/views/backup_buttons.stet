@@ -4,9 +4,9 @@ import json
 import uploads { FileButton }
 import widgets/toasts
 import ../rules/backup { Backup }
-import ../rules/conflicts
 import ../state/notebook
 import ../state/observer
+import ../state/review
 import ../state/site_clock
 
 fn download() {
@@ -28,7 +28,8 @@ action restore(file: File) {
 
   added = notebook.restore(found)
   if not observer.has_chosen { _ = observer.choose(found.settings, observer.chosen) }
-  toasts.show(report(added, conflicts.between(notebook.own, found).size))
+  review.open(found)
+  toasts.show(report(added, review.listed.size))
 }
 
 fn report(added: Int, differing: Int) -> Text {

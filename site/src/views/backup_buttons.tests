@@ -1,19 +1,16 @@
-import test_tabs { BrowserTab, css, open_tab }
+import test_tabs { css, open_tab }
 import ../rules/fixtures { sweep }
 import ../rules/observatory { Observatory }
 import ../rules/plan { Pace }
 import ../rules/settings { Settings }
-import ../steps { are_drawn, mark_by_keys, open_notebook, store_settings, stored_session, totals }
+import ../steps {
+  are_drawn, choose_file, mark_by_keys, open_notebook, store_settings, stored_session, totals,
+}
 import ../rules/sessions { Session }
 import ../rules/spans { Span }
 import ../rules/patches
 
 with test_tabs
-
-fn choose_file(tab: BrowserTab, bytes: [u8]) {
-  tab.add_file("backup.json", "application/json", bytes)
-  tab.type(css("input[type=file]"), "backup.json")
-}
 
 test "a backup carries the sessions and the site to another browser" {
   set_time_limit(2m)
@@ -102,6 +99,7 @@ test "each of a backup's sessions ends up in the log, or is reported, whatever d
   choose_file(tab, json.encode(Backup { settings: settings.usual, sessions: [theirs] }))
   is_in_log = stored_session(tab, theirs.id) == theirs
   expect tab.has_text(css(".toast"), "1 differs from yours.") == not is_in_log
+  expect tab.count(css("dialog tbody tr")) == Int(not is_in_log)
   expect stored_session(tab, mine.id) == mine
 }
 

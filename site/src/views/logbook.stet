@@ -29,7 +29,7 @@ fn row_of(session: Session) -> Row {
   Row {
     id: session.id,
     date: site_clock.date_of(session.span.start),
-    times: "{site_clock.text(session.span.start)}–{site_clock.text(session.span.end)}",
+    times: words.times(session.span),
     minutes: session.span.length(),
     patch_count: session.patches.size,
     faintest: session.faintest,

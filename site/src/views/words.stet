@@ -1,7 +1,7 @@
 // Phrases that several views share.
 import locale
 import ../rules/patches { Patch }
-import ../rules/spans { Minute }
+import ../rules/spans { Minute, Span }
 import ../rules/stars
 import ../state/site_clock
 
@@ -15,6 +15,8 @@ expect duration(59) == "59 min" and duration(60_005) == "1,000 h 05 min"
 pub fn days(count: Int) -> Text { count.with_noun("day", "days") }
 
 pub fn date(time: Minute) -> Text { locale.date(site_clock.date_of(time)) }
+
+pub fn times(span: Span) -> Text { "{site_clock.text(span.start)}–{site_clock.text(span.end)}" }
 
 pub fn landmark(patch: Patch) -> Text { "near {stars.landmark(patch.center())}" }
 
