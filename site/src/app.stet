@@ -28,13 +28,23 @@ claim never uses plan.suggest except [outlook.plan_for]
 claim before notebook.save(session) {
   (any Draft.to_session returned made { made == session })
     or (any backup.read(_) returned some(found) { found.sessions.has(session) })
+    or review.listed.any(conflict => conflict.theirs == session)
     or any notebook.find(_) returned some(deleted) { deleted == session }
 }
 
-// The only session that's ever saved over is the version that the observer opened to correct.
+// The only session that's ever saved over is the version that the observer opened to correct, or
+// the one that's listed beside the backup's version that takes its place.
 claim before notebook.save(session) {
-  notebook.find(session.id) is none or notebook.find(session.id) == editor.original
+  notebook.find(session.id) is none
+    or notebook.find(session.id) == editor.original
+    or review.listed.any(shown => notebook.find(session.id) == shown.mine and session == shown.theirs)
 }
+
+// So apart from the form, only "Take the backup's" saves over a session.
+claim never uses notebook.save except [notebook.add, editor.save, review.take_theirs]
+
+// A restore never passes in silence over a session that differs.
+claim never uses notebook.restore except [review.restore]
 
 // Until the log has loaded, every session seems to be missing, and a restore would save over it.
 claim before notebook.restore(_) { notebook.is_loaded }

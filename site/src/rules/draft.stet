@@ -16,7 +16,7 @@ pub table Mistake | advice: Str {
   too_old         | "That's before 1900. Check the year."
   not_over        | "That session hasn't ended yet. Check the date."
   no_magnitude    | "Note the faintest stars that you could see, as a magnitude."
-  out_of_date     | "This session was changed in another tab. Discard this, and correct it again."
+  out_of_date     | "This session was changed in another tab, or by a restore. Discard this, and correct it again."
 }
 
 pub data Times { date: Date?, from: TimeOfDay?, to: TimeOfDay? }

@@ -26,9 +26,8 @@ action restore(file: File) {
     return toasts.show("Your log hasn't loaded, so nothing was changed.", kind: :error)
   }
 
-  added = notebook.restore(found)
+  added = review.restore(found)
   if not observer.has_chosen { _ = observer.choose(found.settings, observer.chosen) }
-  review.open(found)
   toasts.show(report(added, review.listed.size))
 }
 

@@ -1,10 +1,11 @@
 .review { width: 64rem; max-width: calc(100vw - 1.5rem) }
 .review :global(table) { table-layout: fixed }
 .review :global(td) { padding-block: 0.6rem; vertical-align: top }
-h2 { outline: none }
+.review :global(td.choice) { grid-column: 1 / -1 }
+[tabindex] { outline: none }
 
 .version { display: grid; gap: 0.15rem; overflow-wrap: anywhere }
-.version p { margin: 0 }
+.version p, .outcome { margin: 0 }
 .version span { white-space: nowrap }
 .notes { white-space: pre-line; font-style: italic }
 .aspects { color: var(--dawn) }
