@@ -5,8 +5,8 @@ import ./rules/backup { Backup }
 import ./rules/sessions { Session }
 import ./rules/settings { Settings }
 
-pub fn open_notebook(log: [Session]) -> BrowserTab {
-  tab = open_tab("/")
+pub fn open_notebook(log: [Session], browser: Str = "tab") -> BrowserTab {
+  tab = open_tab("/", browser: browser)
   tab.resize(1440, 1000)
   tab.store(:local, "has-begun", "true")
   for session in log {
