@@ -37,7 +37,9 @@ claim before notebook.save(session) {
 claim before notebook.save(session) {
   notebook.find(session.id) is none
     or notebook.find(session.id) == editor.original
-    or review.listed.any(shown => notebook.find(session.id) == shown.mine and session == shown.theirs)
+    or review.listed.any(
+      shown => notebook.find(session.id) == shown.mine and session == shown.theirs
+    )
 }
 
 // So apart from the form, only "Take the backup's" saves over a session.
@@ -67,8 +69,8 @@ view Page() {
       <div class="summary"><MorningBar/><Totals/></div>
       <div class="desk">
         <SkyChart/>
-        if editor.opened is some(opened) {
-          <SessionForm key={opened.id} opened={opened}/>
+        if editor.form is some(form) {
+          <SessionForm key={form.id} opened={form.typed}/>
         } else {
           <PlanPanel/>
         }

@@ -1,4 +1,5 @@
 // A session as it's being written down, and the mistakes that stop it from being saved.
+import json { Json }
 import time { Date, TimeOfDay }
 import ./observatory { Observatory }
 import ./patches { Patch }
@@ -16,21 +17,23 @@ pub table Mistake | advice: Str {
   too_old         | "That's before 1900. Check the year."
   not_over        | "That session hasn't ended yet. Check the date."
   no_magnitude    | "Note the faintest stars that you could see, as a magnitude."
+  not_loaded      | "Your log hasn't loaded, so this can't be saved yet."
   out_of_date     | "This session was changed in another tab, or by a restore. Discard this, and correct it again."
 }
 
-pub data Times { date: Date?, from: TimeOfDay?, to: TimeOfDay? }
+pub data Times is Json { date: Date?, from: TimeOfDay?, to: TimeOfDay? }
 
 // A session that ends earlier on the clock than it began has run past midnight.
 pub fn Times.end_date(self) -> Date? {
   if (try @to) < (try @from) { (try @date).plus_days(1) } else { @date }
 }
 
-pub data Draft {
+pub data Draft is Json {
   id: Text,
   times: Times,
   faintest: Magnitude? = none,
-  had_haze: Bool = false,
+  // It has no default, which could turn a damaged form's hazy sweep into a deep one.
+  had_haze: Bool,
   notes: Text = "",
 }
 

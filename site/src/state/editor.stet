@@ -1,35 +1,53 @@
 // The session that's being logged or corrected.
 import page
 import ../rules/draft { Draft, Mistake, Times }
+import ../rules/forms { Correction, Form, Purpose }
 import ../rules/patches { Patch }
 import ../rules/sessions { Magnitude, Session }
 import ../rules/spans { Span }
 import ./brush
+import ./kept_form
 import ./notebook
 import ./observer
 import ./outlook
 import ./site_clock
 
-// What the form starts with. It's none while the form is closed.
-pub var opened: Draft? = none
-pub var original: Session? = none
-var original_zone: Text? = none
+// It's none while the form is closed.
+pub var form: Form? = none
+pub var has_come_back = false
 
-pub live is_open = @opened is not none
+live correction: Correction? = if @form?.purpose is some(:correction(found)) { found } else { none }
+
+pub live is_open = @form is not none
+pub live original: Session? = @correction?.original
 pub live deep_limit: Magnitude = @original?.deep_limit else observer.chosen.deep_limit
 
 // A correction stays on the clock that its times were filled in from, even if the site is moved.
-pub live zone: Text = @original_zone else site_clock.zone
+pub live zone: Text = @correction?.zone else site_clock.zone
+
+task bring_back_at_once { bring_back() }
+
+task bring_back_after_a_crash {
+  run while kept_form.is_from_before
+
+  if not @is_open { bring_back() }
+}
+
+fn bring_back() {
+  kept = kept_form.form else return
+  (@form, @has_come_back) = (kept, true)
+  brush.mark_only(kept.marks)
+}
 
 pub fn open_new() {
   if @is_open { return }
   site_clock.catch_up()
-  @opened = Draft { id: page.uuid(), times: times_of(likely_span()) }
+  typed = Draft { id: page.uuid(), times: times_of(likely_span()), had_haze: false }
+  open(:new_session, typed, [])
 }
 
 pub fn open_existing(session: Session) {
-  (@original, @original_zone) = (session, site_clock.zone)
-  @opened = Draft {
+  typed = Draft {
     id: session.id,
     times: times_of(session.span),
     faintest: session.faintest,
@@ -37,20 +55,55 @@ pub fn open_existing(session: Session) {
     notes: session.notes,
   }
 
+  opened = Correction { original: session, zone: site_clock.zone, times: typed.times }
+  open(:correction(opened), typed, session.patches)
   brush.mark_only(session.patches)
 }
 
-pub fn close() {
-  (@opened, @original, @original_zone) = (none, none, none)
+fn open(purpose: Purpose, typed: Draft, marks: List<Patch>) {
+  opened = Form { id: page.uuid(), purpose, typed, marks }
+  (@form, @has_come_back) = (opened, false)
+
+  // Until it's changed, it doesn't take the place of a form that has work in it.
+  if kept_form.form is none { kept_form.keep(opened) }
+}
+
+pub fn keep_changes(typed: Draft) {
+  before = @form else return
+  changed = Form { ..before, typed, marks: brush.marked }
+  if changed == before { return }
+  @form = changed
+  kept_form.keep(changed)
+}
+
+fn close() {
+  @form = none
   brush.mark_only([])
+}
+
+pub fn discard() {
+  kept_form.end(@form?.id else return)
+  close()
 }
 
 pub fn save(session: Session) {
   notebook.save(session)
+  end_once_stored(@form?.id else return)
   close()
 }
 
+// Until the session is on disk, the kept form is all that would outlast the tab.
+action end_once_stored(id: Text) {
+  overlap if running
+
+  await until notebook.is_stored
+  kept_form.end(id)
+}
+
 pub fn read(typed: Draft) -> Session {
+  // A form can come back before the log does, and then no session seems to have changed.
+  if @has_come_back and not notebook.is_loaded { fail Mistake.not_loaded }
+
   // Saving an old form would undo the other tab's correction, which may have been to note haze.
   if notebook.find(typed.id) is some(latest) and @original != latest { fail Mistake.out_of_date }
   typed.to_session(span_of(typed.times), brush.marked, @deep_limit)
@@ -77,7 +130,7 @@ fn times_of(span: Span) -> Times {
 
 fn span_of(times: Times) -> Span {
   // An hour repeats when the clocks go back, so reading untouched times again could move them.
-  if @original is some(session) and @opened?.times == times { return session.span }
+  if @correction is some(opened) and opened.times == times { return opened.original.span }
   start = site_clock.minute_at(times.date, times.from, @zone) else fail Mistake.no_time
   end = site_clock.minute_at(times.end_date(), times.to, @zone) else fail Mistake.no_time
   draft.checked_span(start, end, site_clock.now)

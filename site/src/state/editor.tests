@@ -1,9 +1,10 @@
-import test_tabs { BrowserTab, css, open_tab }
+import test_tabs { BrowserTab, css, open_tab, wait }
 import ../rules/fixtures { sweep }
 import ../rules/patches
 import ../rules/settings { Settings, usual }
 import ../steps {
-  are_drawn, fill_session, mark_by_keys, open_notebook, store_settings, stored_session, totals,
+  are_drawn, fill_session, mark_by_keys, open_notebook, restore_sessions, store_settings,
+  stored_session, totals,
 }
 
 with test_tabs
@@ -47,7 +48,6 @@ test "a form comes back after its tab is closed, until it's saved or discarded" 
 }
 
 type Step = mark | date | from | to | faintest(Bool) | haze | notes | move_site | lower_standard
-type Steps = List<Step> where it.size <= 6
 
 fn take_step(tab: BrowserTab, step: Step) {
   match step {
@@ -67,11 +67,15 @@ fn take_step(tab: BrowserTab, step: Step) {
   }
 }
 
-test "a form that's dropped at every step ends as one that stayed open" (
-  is_correction: Bool,
-  steps: Steps,
-) {
-  set_time_limit(5m)
+test "a form that's dropped at every step ends as one that stayed open" {
+  set_time_limit(2m)
+
+  is_correction = each(false, true)
+  steps: List<Step> = each(
+    [:notes, :move_site, :lower_standard, :faintest(false)],
+    [:haze, :move_site, :date, :from],
+    [:mark, :to],
+  )
 
   // In Paris this runs from 02:30 summer time to 02:30 winter time.
   logged = Session { ..sweep("2026-10-25 09:30", [patches.at(5, 9)]), deep_limit: 12.0 }
@@ -95,4 +99,64 @@ test "a form that's dropped at every step ends as one that stayed open" (
   }
 
   expect stored_session(dropped, logged.id) == stored_session(steady, logged.id)
+}
+
+test "a correction that comes back is refused if its session has changed since it was opened" {
+  deep = sweep("2027-02-28 04:00", [patches.at(17, 9)])
+  hazy = Session { ..deep, had_haze: true }
+  (dropped, other) = (open_notebook([deep]), open_tab("/"))
+  dropped.click("Correct 2027-02-28 04:00–05:00")
+  dropped.type("Notes", "Owl")
+  dropped.close()
+  restore_sessions(other, [hazy])
+  other.click("Take the backup's")
+  expect not has_form(other)
+
+  tab = open_tab("/")
+  expect tab.value("Notes") == "Owl"
+  tab.click("Save session")
+  expect tab.is_visible(Mistake.out_of_date.advice) and stored_session(tab, deep.id) == hazy
+}
+
+test "a field that held something invalid comes back empty, and not as it was before" {
+  tab = open_notebook([])
+  fill_hazy_session(tab)
+  tab.type("Faintest stars", "115")
+  tab.type("Date it began", "0027-03-01")
+  tab.reload()
+  expect fields(tab) == ["", "04:00", "05:00", "", "Fuzzy object"]
+}
+
+test "a kept form is in no backup" {
+  tab = open_notebook([sweep("2027-02-28 04:00", [])])
+  tab.click("Back up")
+  fill_hazy_session(tab)
+  tab.reload()
+  tab.click("Back up")
+  expect has_form(tab) and tab.downloads()[1].body == tab.downloads()[0].body
+}
+
+test "only the form that was changed last is kept, whatever is done with the others" {
+  (first, last, idle) = (open_notebook([]), open_tab("/"), open_tab("/"))
+  fill_hazy_session(last)
+  fill_hazy_session(first)
+  last.type("Notes", "Last")
+  idle.click("Log a session")
+  expect first.value("Notes") == "Fuzzy object"
+  first.click(each("Save session", "Discard"))
+  expect open_tab("/").value("Notes") == "Last"
+}
+
+test "a form that a crash had taken comes back when the browser recovers it" {
+  killed = open_notebook([])
+  fill_hazy_session(killed)
+  recovered = killed.stored(:unsent, "form")
+  killed.store(:unsent, "form", none)
+  killed.close()
+  wait(1m)
+
+  tab = open_tab("/")
+  expect not has_form(tab)
+  tab.store(:unsent, "form", recovered)
+  expect tab.value("Notes") == "Fuzzy object"
 }

@@ -3,11 +3,11 @@ import ../rules/backup { Backup }
 import ../rules/conflicts { Conflict }
 import ./notebook
 
-pub table Outcome | message: Str | is_refusal: Bool {
-  kept     | "Yours was kept." | false
-  taken    | "The backup's was taken." | false
-  changed  | "Not taken, since yours was changed after it was listed. Restore again to compare." | true
-  deleted  | "Not taken, since yours was deleted after it was listed." | true
+pub table Outcome | message: Str              | is_refusal: Bool {
+  kept            | "Yours was kept."         | false
+  taken           | "The backup's was taken." | false
+  changed         | "Not taken, since yours was changed after it was listed. Restore again to compare." | true
+  deleted         | "Not taken, since yours was deleted after it was listed." | true
 }
 
 pub var listed = List<Conflict>()

@@ -20,6 +20,12 @@ pub view SessionForm(opened: Draft) {
   var has_tried = false
   live reading = reading_of(@typed)
 
+  task keep_changes {
+    restart on @typed, brush.marked
+
+    editor.keep_changes(@typed)
+  }
+
   task guard_against_leaving {
     await router.ask_before_leaving("Leave without saving this session?")
   }
@@ -40,6 +46,9 @@ pub view SessionForm(opened: Draft) {
     <h2>
       if editor.original is none { "New session" } else { "Correct this session" }
     </h2>
+    if editor.has_come_back {
+      <p class="warning" role="status">"This form was kept from before, and isn't saved yet."</p>
+    }
     <Marks times={@typed.times}/>
     <label>
       "Date it began" <input id="session-date" type="date" value={edit @typed.times.date}/>
@@ -70,7 +79,7 @@ pub view SessionForm(opened: Draft) {
     }
     <footer>
       <button class="primary">"Save session"</button>
-      <button type="button" class="ghost" on.click={editor.close()}>"Discard"</button>
+      <button type="button" class="ghost" on.click={editor.discard()}>"Discard"</button>
     </footer>
   </form>
 }
