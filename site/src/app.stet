@@ -45,6 +45,9 @@ claim before notebook.save(session) {
 // So apart from the form, only "Take the backup's" saves over a session.
 claim never uses notebook.save except [notebook.add, editor.save, review.take_theirs]
 
+// A form that another tab has ended or changed, perhaps to note haze, isn't saved from an old copy.
+claim before editor.save(_) { last editor.is_up_to_date() returned true }
+
 // A restore never passes in silence over a session that differs.
 claim never uses notebook.restore except [review.restore]
 
@@ -70,7 +73,7 @@ view Page() {
       <div class="desk">
         <SkyChart/>
         if editor.form is some(form) {
-          <SessionForm key={form.id} opened={form.typed}/>
+          <SessionForm key={editor.times_shown} opened={form.typed}/>
         } else {
           <PlanPanel/>
         }

@@ -16,6 +16,9 @@ import ./site_clock
 pub var form: Form? = none
 pub var has_come_back = false
 
+// Its fields start over whenever this changes.
+pub var times_shown = 0
+
 live correction: Correction? = if @form?.purpose is some(:correction(found)) { found } else { none }
 
 pub live is_open = @form is not none
@@ -24,6 +27,22 @@ pub live deep_limit: Magnitude = @original?.deep_limit else observer.chosen.deep
 
 // A correction stays on the clock that its times were filled in from, even if the site is moved.
 pub live zone: Text = @correction?.zone else site_clock.zone
+
+// A form that's open in several tabs is one form, so none of them is left with an old copy.
+live is_behind = @form is some(shown)
+  and (kept_form.has_ended(shown.id) or kept_form.form?.id == shown.id and kept_form.form != shown)
+
+task follow_other_tabs {
+  run while @is_behind
+
+  if kept_form.form?.id == @form?.id { bring_back() } else { close() }
+}
+
+// Returns false if another tab has changed, saved or discarded the form that this one shows.
+pub fn is_up_to_date() -> Bool {
+  kept_form.read_again()
+  not @is_behind
+}
 
 task bring_back_at_once { bring_back() }
 
@@ -35,8 +54,13 @@ task bring_back_after_a_crash {
 
 fn bring_back() {
   kept = kept_form.form else return
-  (@form, @has_come_back) = (kept, true)
+  show(kept, has_come_back: true)
   brush.mark_only(kept.marks)
+}
+
+fn show(shown: Form, has_come_back: Bool) {
+  (@form, @has_come_back) = (shown, has_come_back)
+  @times_shown += 1
 }
 
 pub fn open_new() {
@@ -62,9 +86,10 @@ pub fn open_existing(session: Session) {
 
 fn open(purpose: Purpose, typed: Draft, marks: List<Patch>) {
   opened = Form { id: page.uuid(), purpose, typed, marks }
-  (@form, @has_come_back) = (opened, false)
+  show(opened, has_come_back: false)
 
   // Until it's changed, it doesn't take the place of a form that has work in it.
+  kept_form.read_again()
   if kept_form.form is none { kept_form.keep(opened) }
 }
 

@@ -160,3 +160,83 @@ test "a form that a crash had taken comes back when the browser recovers it" {
   tab.store(:unsent, "form", recovered)
   expect tab.value("Notes") == "Fuzzy object"
 }
+
+fn open_in_two_tabs() -> (BrowserTab, BrowserTab) {
+  dropped = open_notebook([])
+  fill_hazy_session(dropped)
+  dropped.close()
+  (open_tab("/"), open_tab("/"))
+}
+
+test "a form that came back in two tabs ends in both" {
+  (first, second) = open_in_two_tabs()
+  expect has_form(first) and has_form(second)
+  is_saved = each(true, false)
+  first.click(if is_saved { "Save session" } else { "Discard" })
+  expect not has_form(second) and are_drawn(second, "marked", []) and not has_form(open_tab("/"))
+  expect second.texts(css("tbody .badge")) == if is_saved { ["Hazy"] } else { [] }
+}
+
+test "two tabs that take turns at one form save all that was typed in either" {
+  (first, second) = open_in_two_tabs()
+  first.type("Notes", "Ow")
+  first.type("Notes", "Owl")
+  second.type("Faintest stars", "10.5")
+  first.press_in(css("#chart"), "up")
+  first.press("space")
+  second.type("From", "04:10")
+  expect fields(first) == ["2027-03-01", "04:10", "05:00", "10.5", "Owl"]
+  second.click("Save session")
+  expect first.texts(css("tbody tr")) == ["Mar 1, 2027 04:10–05:00 50 min 2 10.5 Hazy Owl"]
+}
+
+// Does the steps in another browser, and then stores what they kept without the tab's hearing of
+// it.
+fn while_frozen(tab: BrowserTab, steps: fn(BrowserTab)) {
+  other = open_notebook([], browser: "other")
+  other.store(:unsent, "form", tab.stored(:unsent, "form"))
+  other.reload()
+  steps(other)
+  for key in ["form", "ended-forms"] {
+    tab.store(:unsent, key, other.stored(:unsent, key), is_heard: false)
+  }
+}
+
+test "a tab that slept through a form's end can't save it, or have it kept again" {
+  tab = open_notebook([])
+  fill_hazy_session(tab)
+  while_frozen(tab, other => other.click("Discard"))
+  expect has_form(tab)
+  tab.click(each("Save session", "Haze or cloud got in the way"))
+  expect not has_form(tab) and totals(tab)[1] == "0" and not has_form(open_tab("/"))
+}
+
+test "a tab that slept while haze was noted doesn't save the sweep as deep" {
+  tab = open_notebook([])
+  mark_by_keys(tab)
+  tab.type("Faintest stars", "12")
+  while_frozen(tab, other => {
+    other.click("Haze or cloud got in the way")
+    other.press_in(css("#chart"), "up")
+    other.press("space")
+  })
+
+  tab.click("Save session")
+  expect tab.is_visible("This form was changed or closed in another tab, so nothing was saved.")
+  expect totals(tab)[1] == "0"
+  tab.click("Save session")
+  expect tab.texts(css("tbody tr")) == ["Mar 1, 2027 03:56–05:26 1 h 30 min 2 12.0 Hazy"]
+}
+
+test "a form that's saved already can't be saved over its session, even if its end was lost" {
+  tab = open_notebook([])
+  fill_hazy_session(tab)
+  kept = tab.stored(:unsent, "form")
+  tab.click("Save session")
+  tab.store(:unsent, "ended-forms", none)
+  tab.store(:unsent, "form", kept)
+  tab.reload()
+  tab.click("Haze or cloud got in the way")
+  tab.click("Save session")
+  expect tab.is_visible(Mistake.out_of_date.advice) and tab.texts(css("tbody .badge")) == ["Hazy"]
+}

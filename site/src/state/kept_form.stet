@@ -3,7 +3,11 @@ import json { Json }
 import storage
 import ../rules/forms { Form }
 
+// A tab that's awake hears of an ending at once, so this is how many one may sleep through.
+const endings_remembered = 100
+
 data Kept is Json { form: Form, changed_at: Moment }
+data Ended is Json { ids: List<Text> = [] }
 
 var page_opened_at = Clock.now()
 
@@ -11,13 +15,35 @@ var page_opened_at = Clock.now()
 // opens.
 live saved = storage.slot<Kept?>("form", none, area: :unsent, shows_notice: false)
 
-pub live form: Form? = @saved.value?.form
+// The latest forms to be saved or discarded, since another tab may still have a copy of one.
+live ended = storage.slot("ended-forms", Ended {}, area: :unsent, shows_notice: false)
+
+pub live form: Form? = if @saved.value is some(kept) and not has_ended(kept.form.id) {
+  kept.form
+} else {
+  none
+}
 
 // Otherwise it's being filled in by another tab, now.
 pub live is_from_before = @saved.value is some(kept) and kept.changed_at < @page_opened_at
 
-pub fn keep(changed: Form) { @saved.set(Kept { form: changed, changed_at: Clock.now() }) }
+pub fn has_ended(id: Str) -> Bool { @ended.value.ids.has(id) }
+
+// A tab that was frozen may not have heard what the others did.
+pub fn read_again() {
+  @saved.read_again()
+  @ended.read_again()
+}
+
+pub fn keep(changed: Form) {
+  @ended.read_again()
+  if not has_ended(changed.id) { @saved.set(Kept { form: changed, changed_at: Clock.now() }) }
+}
 
 pub fn end(id: Text) {
   @saved.change(kept => if kept?.form.id == id { kept = none })
+  @ended.change(it => {
+    it.ids.push(id)
+    if it.ids.size > endings_remembered { it.ids.remove(0) }
+  })
 }

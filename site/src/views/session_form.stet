@@ -31,6 +31,10 @@ pub view SessionForm(opened: Draft) {
   }
 
   fn save() {
+    if not editor.is_up_to_date() {
+      return toasts.show("This form was changed or closed in another tab, so nothing was saved.")
+    }
+
     @has_tried = true
     site_clock.catch_up()
 
