@@ -22,6 +22,7 @@ pub var times_shown = 0
 live correction: Correction? = if @form?.purpose is some(:correction(found)) { found } else { none }
 
 pub live is_open = @form is not none
+pub live is_unkept = @form is some(shown) and kept_form.unkept_id == shown.id
 pub live original: Session? = @correction?.original
 pub live deep_limit: Magnitude = @original?.deep_limit else observer.chosen.deep_limit
 

@@ -240,3 +240,56 @@ test "a form that's saved already can't be saved over its session, even if its e
   tab.click("Save session")
   expect tab.is_visible(Mistake.out_of_date.advice) and tab.texts(css("tbody .badge")) == ["Hazy"]
 }
+
+test "a kept form that can't be read is left out, and the page still works" {
+  tab = open_notebook([sweep("2027-02-28 04:00", [])])
+  fill_hazy_session(tab)
+  kept = tab.stored(:unsent, "form") else panic("the form wasn't kept")
+  damaged = each(
+    kept.first_bytes(60),
+    kept.replace(`"had_haze":true,`, ""),
+    kept.replace(`"hour":19`, `"hour":24`),
+  )
+  expect damaged != kept
+  tab.store(:unsent, "form", damaged)
+  tab.store(:unsent, "ended-forms", "[")
+  tab.reload()
+  expect not has_form(tab) and totals(tab)[1] == "1"
+
+  fill_hazy_session(tab)
+  tab.reload()
+  tab.click("Save session")
+  expect totals(tab)[1] == "2" and not has_form(open_tab("/"))
+}
+
+test "if the haze can't be kept, the form says so, and doesn't come back as deep" {
+  tab = open_notebook([])
+  mark_by_keys(tab)
+  tab.type("Faintest stars", "12")
+  expect not tab.has_text(css("form"), "couldn't keep")
+  tab.set_storage_full(true)
+  tab.click("Haze or cloud got in the way")
+  expect tab.has_text(css("form"), "couldn't keep")
+  expect tab.is_checked("Haze or cloud got in the way") and not has_form(open_tab("/"))
+
+  tab.set_storage_full(false)
+  if each(false, true) {
+    tab.type("Notes", "Room again")
+    expect not tab.has_text(css("form"), "couldn't keep")
+    tab.reload()
+  }
+
+  tab.click("Save session")
+  expect tab.texts(css("tbody .badge")) == ["Hazy"] and not has_form(open_tab("/"))
+}
+
+test "on a full device, Discard ends a form, and a save that fails doesn't" {
+  tab = open_notebook([])
+  fill_hazy_session(tab)
+  tab.set_storage_full(true)
+  is_discarded = each(true, false)
+  tab.click(if is_discarded { "Discard" } else { "Save session" })
+  tab.close()
+  next = open_tab("/")
+  expect totals(next)[1] == "0" and has_form(next) == not is_discarded
+}

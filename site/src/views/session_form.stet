@@ -50,7 +50,11 @@ pub view SessionForm(opened: Draft) {
     <h2>
       if editor.original is none { "New session" } else { "Correct this session" }
     </h2>
-    if editor.has_come_back {
+    if editor.is_unkept {
+      <p class="warning" role="status">
+        "This browser couldn't keep the form, so save it before you leave."
+      </p>
+    } else if editor.has_come_back {
       <p class="warning" role="status">"This form was kept from before, and isn't saved yet."</p>
     }
     <Marks times={@typed.times}/>
