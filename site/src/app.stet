@@ -45,14 +45,17 @@ claim before notebook.save(session) {
 // So apart from the form, only "Take the backup's" saves over a session.
 claim never uses notebook.save except [notebook.add, editor.save, review.take_theirs]
 
-// A form that another tab has ended or changed, perhaps to note haze, isn't saved from an old copy.
-claim before editor.save(_) { last editor.is_up_to_date() returned true }
+// A form that another tab has ended, or has noted haze in, isn't saved from an old copy.
+claim before editor.save(_) { not editor.is_behind }
 
 // A restore never passes in silence over a session that differs.
 claim never uses notebook.restore except [review.restore]
 
 // Until the log has loaded, every session seems to be missing, and a restore would save over it.
 claim before notebook.restore(_) { notebook.is_loaded }
+
+// So would a form that came back before the log did.
+claim before editor.save(_) { not editor.has_come_back or notebook.is_loaded }
 
 with site_clock.WallClock = site_clock.DeviceClock {}
 

@@ -12,3 +12,6 @@ pub Purpose is Json
 
 // Its `id` isn't its session's, since a session may be corrected many times.
 pub data Form is Json { id: Text, purpose: Purpose, typed: Draft, marks: List<Patch> }
+
+// Keeping a form loses none of it, so it can't make a hazy sweep deep.
+pub proof fn reads_back(form: Form) { claim json.try_decode<Form>(json.encode(form)) == form }

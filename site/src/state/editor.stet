@@ -30,7 +30,7 @@ pub live deep_limit: Magnitude = @original?.deep_limit else observer.chosen.deep
 pub live zone: Text = @correction?.zone else site_clock.zone
 
 // A form that's open in several tabs is one form, so none of them is left with an old copy.
-live is_behind = @form is some(shown)
+pub live is_behind = @form is some(shown)
   and (kept_form.has_ended(shown.id) or kept_form.form?.id == shown.id and kept_form.form != shown)
 
 task follow_other_tabs {
@@ -54,6 +54,8 @@ task bring_back_after_a_crash {
 }
 
 fn bring_back() {
+  claim never uses notebook.save
+
   kept = kept_form.form else return
   show(kept, has_come_back: true)
   brush.mark_only(kept.marks)
@@ -95,6 +97,9 @@ fn open(purpose: Purpose, typed: Draft, marks: List<Patch>) {
 }
 
 pub fn keep_changes(typed: Draft) {
+  // A form that's only kept adds nothing to the hours or the swept sky.
+  claim never uses notebook.save
+
   before = @form else return
   changed = Form { ..before, typed, marks: brush.marked }
   if changed == before { return }

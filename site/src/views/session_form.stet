@@ -31,12 +31,11 @@ pub view SessionForm(opened: Draft) {
   }
 
   fn save() {
+    @has_tried = true
+    site_clock.catch_up()
     if not editor.is_up_to_date() {
       return toasts.show("This form was changed or closed in another tab, so nothing was saved.")
     }
-
-    @has_tried = true
-    site_clock.catch_up()
 
     // The form is read afresh, so that the claim in app.stet sees the session being made.
     :ready(session) = reading_of(@typed) else return
