@@ -47,3 +47,11 @@ test "whatever is done first on waking, the morning is logged as it was swept"
   tab.click("Save session")
   expect tab.texts(css("tbody tr"))[0].starts_with("Mar 2, 2027 03:55–05:25")
 }
+
+test "a backup that's made on waking has today's date"
+    with test_tabs, WallClock = StoppedClock { minute: japan("2027-03-01 18:00") } {
+  tab = open_notebook([sweep("2027-02-28 04:00", [])])
+  WallClock.minute = japan("2027-03-02 05:30")
+  tab.click("Back up")
+  expect tab.is_visible("Last backed up Mar 2, 2027")
+}

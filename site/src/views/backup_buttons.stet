@@ -1,17 +1,27 @@
 import browser
 import icons { Icon }
-import json
+import json { Json }
+import storage
 import uploads { FileButton }
 import widgets/toasts
 import ../rules/backup { Backup }
+import ../rules/sessions { datable }
+import ../rules/spans { Minute }
 import ../state/notebook
 import ../state/observer
 import ../state/review
 import ../state/site_clock
+import ./words
+
+data LastBackup is Json { at: Minute } where datable.start <= at <= datable.end
+
+live last_backup = storage.slot<LastBackup?>("last-backup", none)
 
 fn download() {
+  site_clock.catch_up()
   text = json.encode(Backup { settings: observer.chosen, sessions: notebook.own })
   Files.download(File([text], "comet-sweeps-{site_clock.date_of(site_clock.now)}.json"))
+  @last_backup.set(LastBackup { at: site_clock.now })
 }
 
 action restore(file: File) {
@@ -38,7 +48,15 @@ fn report(added: Int, differing: Int) -> Text {
 }
 
 pub view BackupButtons() {
-  <button class="ghost small end" disabled={notebook.own.is_empty()} on.click={download()}>
+  <small id="last-backup" class="muted end">
+    if not notebook.own.is_empty() {
+      match @last_backup.value {
+        some(last) => "Last backed up {words.date(last.at)}"
+        none => "Not backed up yet"
+      }
+    }
+  </small>
+  <button class="ghost small" disabled={notebook.own.is_empty()} on.click={download()}>
     <Icon name={icons.download}/>"Back up"
   </button>
   <FileButton

@@ -1,4 +1,4 @@
-import test_tabs { css, open_tab }
+import test_tabs { css, open_tab, wait }
 import ../rules/fixtures { sweep }
 import ../rules/observatory { Observatory }
 import ../rules/plan { Pace }
@@ -25,6 +25,37 @@ test "a backup carries the sessions and the site to another browser" {
   expect phone.is_disabled("Back up")
   choose_file(phone, home.downloads()[0].body)
   expect totals(phone)[..2] == ["2 h 00 min", "2"] and phone.is_visible("Geisei")
+}
+
+test "the page says when I last backed up in this browser, and a restore doesn't change that" {
+  set_time_limit(2m)
+
+  status = css("#last-backup")
+  home = open_notebook([sweep("2027-02-28 04:00", [])])
+  expect home.texts(status) == ["Not backed up yet"]
+  home.click("Back up")
+  expect home.texts(status) == ["Last backed up Mar 1, 2027"]
+  file = home.downloads()[0].body
+  home.close()
+
+  // It's now 06:00 on 2 March in Japan, and still 1 March in UTC, which is the browser's zone.
+  wait(12h)
+  tab = open_tab("/")
+  choose_file(tab, file)
+  expect tab.texts(status) == ["Last backed up Mar 1, 2027"]
+  tab.click("Back up")
+  expect tab.texts(status) == ["Last backed up Mar 2, 2027"]
+
+  phone = open_tab("/", browser: "phone")
+  expect phone.is_visible("Start my own notebook") and not phone.screen().contains("acked up")
+  choose_file(phone, file)
+  expect phone.texts(status) == ["Not backed up yet"]
+}
+
+test "a date of backing up that no calendar has is taken for none" {
+  tab = open_notebook([sweep("2027-02-28 04:00", [])])
+  tab.store(:local, "last-backup", `{"at":9000000000000}`)
+  expect tab.texts(css("#last-backup")) == ["Not backed up yet"]
 }
 
 test "a backup and a restore change nothing, so hazy sweeps stay hazy under a lower standard" {
