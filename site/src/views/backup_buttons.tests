@@ -4,7 +4,8 @@ import ../rules/observatory { Observatory }
 import ../rules/plan { Pace }
 import ../rules/settings { Settings }
 import ../steps {
-  are_drawn, choose_file, mark_by_keys, open_notebook, store_settings, stored_session, totals,
+  are_drawn, choose_file, mark_by_keys, open_notebook, restore_sessions, store_settings,
+  stored_session, totals,
 }
 import ../rules/sessions { Session }
 import ../rules/spans { Span }
@@ -176,17 +177,19 @@ test "a file that has a session twice is restored only if the two agree" {
   expect stored_session(tab, deep.id) == hazy
 }
 
-test "thirty years of sessions can be restored, and added to" {
-  set_time_limit(3m)
-
+fn thirty_years() -> List<Session> {
   last = sweep("2027-02-28 04:00", patches.all[200..212])
-  lifetime = List.filled_by(3650, i => {
+  List.filled_by(3650, i => {
     start = last.span.start - i * 3 * 1440
     Session { ..last, id: "{i}", span: Span { start, end: start + 60 } }
   })
+}
+
+test "thirty years of sessions can be restored, and added to" {
+  set_time_limit(3m)
 
   tab = open_tab("/")
-  choose_file(tab, json.encode(Backup { settings: settings.usual, sessions: lifetime }))
+  restore_sessions(tab, thirty_years())
   expect totals(tab)[..2] == ["3,650 h 00 min", "3,650"]
   tab.reload()
   tab.click("Morning after")
@@ -194,4 +197,15 @@ test "thirty years of sessions can be restored, and added to" {
   tab.type("Faintest stars", "12")
   tab.click("Save session")
   expect totals(tab)[..2] == ["3,651 h 30 min", "3,651"]
+}
+
+test "thirty years of sessions can all differ, and one of them be taken" {
+  set_time_limit(3m)
+
+  tab = open_tab("/")
+  restore_sessions(tab, thirty_years())
+  restore_sessions(tab, thirty_years().map(session => Session { ..session, had_haze: true }))
+  expect tab.is_visible("Added 0 sessions from the backup. 3,650 differ from yours.")
+  tab.click(css("dialog tbody tr:first-child button", text: "Take the backup's"))
+  expect tab.texts(css("main tbody .badge"))[..2] == ["Hazy", "Deep"]
 }
