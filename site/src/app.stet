@@ -50,6 +50,7 @@ claim before editor.save(_) { not editor.is_behind }
 
 // A restore never passes in silence over a session that differs.
 claim never uses notebook.restore except [review.restore]
+claim before review.restore(found) { found.has_one_version_each() }
 
 // Until the log has loaded, every session seems to be missing, and a restore would save over it.
 claim before notebook.restore(_) { notebook.is_loaded }

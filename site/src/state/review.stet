@@ -6,7 +6,7 @@ import ./notebook
 pub table Outcome | message: Str              | is_refusal: Bool {
   kept            | "Yours was kept."         | false
   taken           | "The backup's was taken." | false
-  changed         | "Not taken, since yours was changed after it was listed. Restore again to compare." | true
+  changed         | "Not taken, since yours was changed after it was listed." | true
   deleted         | "Not taken, since yours was deleted after it was listed." | true
 }
 
@@ -33,6 +33,7 @@ pub fn take_theirs(conflict: Conflict) {
     session == conflict.theirs and notebook.find(session.id) == conflict.mine
   }
 
+  // A second restore may have replaced the list since this row was drawn.
   if not @listed.has(conflict) { return }
   id = conflict.theirs.id
   @outcomes[id] = match notebook.find(id) {
