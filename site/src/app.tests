@@ -1,8 +1,9 @@
 // A test's clock starts at 18:00 in Japan, on Monday 1 March 2027.
 import json
 import test_tabs { css, open_tab, wait }
+import ./rules/fixtures { ridge }
 import ./rules/settings { Settings, usual }
-import ./steps { open_notebook, store_settings }
+import ./steps { open_notebook, settings_with, store_settings }
 
 with test_tabs
 
@@ -65,6 +66,14 @@ test "damaged settings aren't swapped for Kōchi's in silence" {
   tab.click("Save settings")
   expect tab.stored(:local, "settings") == json.encode(usual)
   expect tab.count(css(".notice[role=alert]")) == 0
+}
+
+test "a damaged obstacle isn't just dropped from the settings" {
+  tab = open_notebook([])
+  good = json.encode(settings_with([ridge]))
+  tab.store(:local, "settings", good.replace(`"height":20`, `"height":200`))
+  expect tab.texts(css(".notice[role=alert]"))
+    == ["Your settings couldn't be read, so this is the sky at Kōchi. Set your site again."]
 }
 
 test "a copy of damaged settings is kept, whatever is saved in their place" {

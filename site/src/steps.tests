@@ -2,6 +2,8 @@
 import json
 import test_tabs { BrowserTab, css, open_tab }
 import ./rules/backup { Backup }
+import ./rules/fixtures { kochi_with }
+import ./rules/obstacles { Obstacles }
 import ./rules/sessions { Session }
 import ./rules/settings { Settings }
 
@@ -20,6 +22,17 @@ pub fn open_notebook(log: [Session], browser: Str = "tab") -> BrowserTab {
 // The page hears this as a change that was made in another tab.
 pub fn store_settings(tab: BrowserTab, chosen: Settings) {
   tab.store(:local, "settings", json.encode(chosen))
+}
+
+pub fn settings_with(obstacles: Obstacles) -> Settings {
+  Settings { ..settings.usual, place: kochi_with(obstacles) }
+}
+
+// An empty notebook at Kōchi.
+pub fn open_behind(obstacles: Obstacles) -> BrowserTab {
+  tab = open_notebook([])
+  store_settings(tab, settings_with(obstacles))
+  tab
 }
 
 pub fn stored_session(tab: BrowserTab, id: Str) -> Session? {

@@ -1,10 +1,15 @@
 import time
 import ./observatory { Observatory }
+import ./obstacles { Obstacle, Obstacles }
 import ./patches { Patch }
 import ./sessions { Magnitude, Session }
 import ./spans { Minute, Span }
 
 pub const kochi = Observatory { latitude: 33.56, longitude: 133.53, horizon: 5, sun_depth: 15 }
+
+pub const ridge = Obstacle { name: "Ridge", from: 20, to: 80, height: 20 }
+
+pub fn kochi_with(obstacles: Obstacles) -> Observatory { Observatory { ..kochi, obstacles } }
 
 // Reads a time such as "2027-03-02 05:10".
 pub fn utc(text: Str) -> Minute {

@@ -1,5 +1,6 @@
 // Where the observer stands, and what can be seen from there.
 import json { Json }
+import ./obstacles { Obstacles }
 import ./patches { Patch }
 import ./sky { Direction, Position, degrees_per_hour }
 import ./spans { Minute }
@@ -11,14 +12,18 @@ pub type Horizon = Int where 0 <= it <= 60, "Enter a height from 0 to 60 degrees
 // Nautical twilight begins at 12°, and by then there's no hope of a faint comet.
 pub type SunDepth = Int where 12 <= it <= 18, "Enter a depth from 12 to 18 degrees."
 
-pub data Observatory is Json {
+pub data Observatory {
   latitude: Latitude,
   longitude: Longitude,
-  // How high the hills and roofs reach.
+  // The least height of the skyline, all round.
   horizon: Horizon,
   // How far below the true horizon the Sun has to be.
   sun_depth: SunDepth,
+  obstacles: Obstacles = [],
 }
+
+// Old settings leave the obstacles out, but a null in their place is damage.
+pub Observatory is Json { null_is_none = false }
 
 fn Observatory.hour_angle(self, position: Position, time: Minute) -> F64 {
   sky.signed(sky.sidereal_angle(time, @longitude) - position.ra)

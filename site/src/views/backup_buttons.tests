@@ -1,11 +1,12 @@
 import test_tabs { css, open_tab, wait }
-import ../rules/fixtures { sweep }
+import ../rules/fixtures { ridge, sweep }
+import ../rules/obstacles { Obstacle }
 import ../rules/observatory { Observatory }
 import ../rules/plan { Pace }
 import ../rules/settings { Settings }
 import ../steps {
-  are_drawn, choose_file, mark_by_keys, open_notebook, restore_sessions, store_settings,
-  stored_session, totals,
+  are_drawn, choose_file, mark_by_keys, open_notebook, restore_sessions, settings_with,
+  store_settings, stored_session, totals,
 }
 import ../rules/sessions { Session }
 import ../rules/spans { Span }
@@ -175,6 +176,40 @@ test "a file that has a session twice is restored only if the two agree" {
   choose_file(tab, json.encode(Backup { settings: settings.usual, sessions: [hazy, hazy] }))
   expect tab.is_visible("Added 1 session from the backup.")
   expect stored_session(tab, deep.id) == hazy
+}
+
+test "a backup carries the skyline, but only to a browser that has no settings" {
+  home = open_notebook([sweep("2027-02-28 04:00", [])])
+  store_settings(home, settings_with([ridge]))
+  home.click("Back up")
+
+  phone = open_tab("/", browser: "phone")
+  wall = Obstacle { ..ridge, name: "Wall", to: 200 }
+  own = each(none, some(settings_with([])), some(settings_with([wall])))
+  if own is some(chosen) { store_settings(phone, chosen) }
+  choose_file(phone, home.downloads()[0].body)
+  expect totals(phone)[1] == "1"
+  expect phone.stored(:local, "settings") == json.encode(own else settings_with([ridge]))
+}
+
+test "a backup from before there were obstacles restores, with none" {
+  tab = open_notebook([])
+  choose_file(
+    tab,
+    `{"settings":{"site_name":"Geisei","zone":"Asia/Tokyo","place":{"latitude":33.56,`
+      + `"longitude":133.53,"horizon":5,"sun_depth":15},"pace":{"patch_count":9,`
+      + `"minutes_each":10},"deep_limit":11.0},"sessions":[]}`,
+  )
+  expect tab.stored(:local, "settings")
+    == json.encode(Settings { ..settings_with([]), site_name: "Geisei" })
+}
+
+test "a backup with a damaged obstacle changes nothing" {
+  tab = open_notebook([])
+  good = Backup { settings: settings_with([ridge]), sessions: [sweep("2027-02-28 04:00", [])] }
+  choose_file(tab, json.encode(good).replace(`"height":20`, `"height":200`))
+  expect tab.is_visible("That isn't a backup of this notebook, so nothing was changed.")
+  expect totals(tab)[1] == "0" and tab.stored(:local, "settings") is none
 }
 
 fn thirty_years() -> List<Session> {
