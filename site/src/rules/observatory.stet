@@ -1,9 +1,15 @@
 // Where the observer stands, and what can be seen from there.
 import json { Json }
-import ./obstacles { Obstacles }
+import ./obstacles { Obstacle, Obstacles }
 import ./patches { Patch }
 import ./sky { Direction, Position, degrees_per_hour }
 import ./spans { Minute }
+
+// A patch is never clear within the first of these angles of an obstacle, and never hidden beyond
+// the second. The first is more than the sky turns in half a minute, so nothing slips behind an
+// obstacle between one minute and the next.
+const least_clearance = 0.2
+const sure_clearance = 0.5
 
 pub type Latitude = F64 where -90.0 <= it <= 90.0, "Enter a latitude from -90 to 90."
 pub type Longitude = F64 where -180.0 <= it <= 180.0, "Enter a longitude from -180 to 180."
@@ -57,6 +63,45 @@ pub fn Observatory.is_dark(self, time: Minute) -> Bool { @sun_altitude(time) <= 
 // Whether all of the patch has cleared the horizon.
 pub fn Observatory.is_up(self, patch: Patch, time: Minute) -> Bool {
   @lowest_altitude(patch, time) > F64(@horizon)
+}
+
+// Whether the obstacle hides any part of a patch that's up.
+pub fn Observatory.is_behind(self, obstacle: Obstacle, patch: Patch, time: Minute) -> Bool {
+  @meets(obstacle, @piece(patch.center(), 1.0, time), time)
+}
+
+// Whether all of the patch is above the horizon, and no part is behind an obstacle.
+pub fn Observatory.is_clear(self, patch: Patch, time: Minute) -> Bool {
+  claim result
+    == (@is_up(patch, time)
+      and every obstacle in @obstacles { not @is_behind(obstacle, patch, time) })
+
+  if not @is_up(patch, time) { return false }
+  if @obstacles.is_empty() { return true }
+  whole = @piece(patch.center(), 1.0, time)
+  @obstacles.all(obstacle => not @meets(obstacle, whole, time))
+}
+
+// A part of a patch, whose sides are `scale` times as long as the patch's.
+data Piece { middle: Position, scale: F64, direction: Direction }
+
+fn Observatory.piece(self, middle: Position, scale: F64, time: Minute) -> Piece {
+  Piece { middle, scale, direction: @direction(middle, time) }
+}
+
+// A mast can pass between any few points of a patch. So a piece is quartered until its middle is at
+// the obstacle, or too far off for any of the piece to be. That takes five rounds at most.
+fn Observatory.meets(self, obstacle: Obstacle, piece: Piece, time: Minute) -> Bool {
+  distance = obstacle.distance_to(piece.direction)
+  if distance > piece.scale * patches.radius + least_clearance { return false }
+  if distance <= sure_clearance { return true }
+
+  east = piece.scale * degrees_per_hour / 4.0
+  north = piece.scale * F64(patches.degrees_per_band) / 4.0
+  [(-east, -north), (east, -north), (-east, north), (east, north)].any(((ra, dec)) => {
+    middle = Position { ra: piece.middle.ra + ra, dec: piece.middle.dec + dec }
+    @meets(obstacle, @piece(middle, piece.scale / 2.0, time), time)
+  })
 }
 
 pub fn Observatory.is_rising(self, patch: Patch, time: Minute) -> Bool {

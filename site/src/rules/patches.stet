@@ -6,6 +6,9 @@ pub const hour_count = 24
 pub const band_count = 18
 pub const degrees_per_band = 10
 
+// No point of a patch is further than this from its middle.
+pub const radius = degrees_per_hour.hypot(F64(degrees_per_band)) / 2.0
+
 pub type Hour = Int where 0 <= it < hour_count
 
 // Bands are numbered from the south pole.
