@@ -50,6 +50,12 @@ pub fn restore_sessions(tab: BrowserTab, sessions: [Session]) {
 
 pub fn totals(tab: BrowserTab) -> List<Text> { tab.texts(css(".totals dd")) }
 
+// It reads the count of an empty notebook.
+pub fn count_up_at_dawn(tab: BrowserTab) -> Int? {
+  rest = try tab.texts(css("#unseen hgroup p"))[0].cut_text(" of the ").1
+  rest.cut(' ').0.to_int()
+}
+
 // Whether just these patches are drawn with the class.
 pub fn are_drawn(tab: BrowserTab, class: Str, names: [Str]) -> Bool {
   tab.count(css("#chart rect.{class}")) == names.size

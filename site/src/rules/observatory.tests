@@ -45,7 +45,8 @@ test "a low roof leaves a patch clear, with one corner over it and another lower
 }
 
 fn expect_as_modeled(place: Observatory, obstacle: Obstacle, time: Minute) {
-  for (patch, clearance) in skyline_model.clearances(place, obstacle, time) {
+  up = patches.all.filter(patch => place.is_up(patch, time))
+  for (patch, clearance) in skyline_model.clearances(place, obstacle, up, time) {
     if place.is_behind(obstacle, patch, time) {
       expect clearance < 1.0
     } else {

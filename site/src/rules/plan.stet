@@ -60,6 +60,13 @@ pub fn suggest(place: Observatory, morning: Morning, pace: Pace, history: Histor
     }
   }
 
+  // No part of it is behind an obstacle in any of those minutes.
+  claim every stop in result {
+    every time in stop.span.start..=stop.span.end {
+      every obstacle in place.obstacles { not place.is_behind(obstacle, stop.patch, time) }
+    }
+  }
+
   // Whatever the settings, nobody is sent to look at the ground, or into a bright sky.
   claim every stop in result {
     every time in stop.span.start..=stop.span.end {
@@ -117,16 +124,17 @@ pub fn suggest(place: Observatory, morning: Morning, pace: Pace, history: Histor
 
 pub fn is_observable(place: Observatory, patch: Patch, span: Span) -> Bool {
   claim result
-    == every time in span.start..=span.end { place.is_up(patch, time) and place.is_dark(time) }
+    == every time in span.start..=span.end { place.is_clear(patch, time) and place.is_dark(time) }
 
   // Nothing stricter than the observer's own limits is asked, or turns could be left empty.
   claim result or any time in span.start..=span.end {
     not (place.lowest_altitude(patch, time) > F64(place.horizon)
-      and place.sun_altitude(time) <= -F64(place.sun_depth))
+        and place.sun_altitude(time) <= -F64(place.sun_depth))
+      or any obstacle in place.obstacles { place.is_behind(obstacle, patch, time) }
   }
 
   for time in span.start..=span.end {
-    if not place.is_up(patch, time) or not place.is_dark(time) { return false }
+    if not place.is_clear(patch, time) or not place.is_dark(time) { return false }
   }
 
   true

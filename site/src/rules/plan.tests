@@ -1,5 +1,7 @@
-import ./fixtures { japan, kochi, sweep }
+import ./fixtures { japan, kochi, kochi_with, sweep }
+import ./obstacles { Obstacle }
 import ./sky
+import ./skyline_model
 
 const usual_pace = Pace { patch_count: 9, minutes_each: 10 }
 
@@ -94,4 +96,65 @@ test "the plan is full even if little is in view, and all of that was swept yest
     pace: Pace { patch_count: 24, minutes_each: 10 },
   )
   expect stops.size == 24 and stops.all(stop => stop.patch.south_edge() >= 70)
+}
+
+const house = Obstacle { name: "House", from: 125, to: 70, height: 90 }
+
+test "a house leaves seven patches clear for the last turn" {
+  turn = Span { start: japan("2027-03-02 05:15"), end: japan("2027-03-02 05:25") }
+  expect patches.all.filter(it => is_observable(kochi_with([house]), it, turn)).map(it => it.name())
+    == ["18h +10°", "18h +20°", "19h 0°", "19h +10°", "19h +20°", "20h 0°", "20h +10°"]
+}
+
+test "every stop keeps to the one gap in a wall that runs through north" {
+  stops = plan_for("2027-03-02", [], place: kochi_with([house]))
+  expect stops.size == 9
+  for stop in stops {
+    for time in stop.span.start..=stop.span.end {
+      for step in 0..121 {
+        point = stop.patch.point(F64(step % 11) / 10.0, F64(step / 11) / 10.0)
+        expect 70.0 < kochi.direction(point, time).azimuth < 125.0
+      }
+    }
+  }
+}
+
+// The patches that the model finds more than `margin` from every obstacle, all through a dark turn.
+fn clear_by(margin: F64, place: Observatory, among: [Patch], turn: Span) -> List<Patch> {
+  var clear: List<Patch> = among
+  for time in turn.start..=turn.end {
+    clear.retain(patch => place.is_dark(time) and place.is_up(patch, time))
+    for obstacle in place.obstacles {
+      found = skyline_model.clearances(place, obstacle, clear, time)
+      clear = found.filter(((_, angle)) => angle > margin).map(((patch, _)) => patch)
+    }
+  }
+
+  clear
+}
+
+// The wall leaves so little sky that the other obstacle matters, and some turns are empty.
+test "no stop is behind the skyline, and no turn is empty that has a patch 1° clear of it" (
+  other: Obstacle,
+  gap: u8,
+  day: u16,
+) {
+  set_time_limit(3m)
+
+  wall = Obstacle { ..house, from: Int(gap) + 30, to: Int(gap) }
+  (place, pace) = (kochi_with([wall, other]), Pace { patch_count: 4, minutes_each: 2 })
+  morning = Morning(place, Int(day) * 1440)
+  stops = suggest(place, morning, pace, History.before(morning, [], place, pace))
+  for turns_left in 1..=4 {
+    start = morning.end() - 2 * turns_left
+    turn = Span { start, end: start + 2 }
+    if stops.first_where(stop => stop.span == turn) is some(stop) {
+      expect clear_by(0.0, place, [stop.patch], turn) == [stop.patch]
+    } else {
+      for patch in clear_by(1.0, place, patches.all, turn) {
+        expect priority.is_in_moon_glare(place, patch, start)
+          or stops.any(stop => stop.patch == patch and stop.span.start > start)
+      }
+    }
+  }
 }

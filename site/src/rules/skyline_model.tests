@@ -59,13 +59,20 @@ fn distance(point: Position, patch: Patch) -> F64 {
     .min() else panic("there are three")
 }
 
-// The patches that are up, each with its angle from the obstacle, or 2° if it's further.
-pub fn clearances(place: Observatory, obstacle: Obstacle, time: Minute) -> List<(Patch, F64)> {
+// The patches, which have to be up, each with its angle from the obstacle, or 2° if it's further.
+pub fn clearances(
+  place: Observatory,
+  obstacle: Obstacle,
+  among: [Patch],
+  time: Minute,
+) -> List<(Patch, F64)> {
   outline = edges(place, obstacle, time)
-  patches.all.filter(patch => place.is_up(patch, time)).map(patch => {
-    var least = if is_inside(obstacle, place.direction(patch.center(), time)) { 0.0 } else { 2.0 }
+  among.map(patch => {
+    middle = patch.center()
+    var least = if is_inside(obstacle, place.direction(middle, time)) { 0.0 } else { 2.0 }
     for point in outline {
-      if (point.dec - patch.center().dec).abs() < 7.0 { least = min(least, distance(point, patch)) }
+      if least == 0.0 { break }
+      if (point.dec - middle.dec).abs() < 7.0 { least = min(least, distance(point, patch)) }
     }
 
     (patch, least)

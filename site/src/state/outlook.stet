@@ -56,12 +56,13 @@ task note_the_order {
 pub fn suggested_during(span: Span) -> List<Patch> { suggested.patches_during(@told.value, span) }
 
 fn plan_for(chosen: Morning) -> List<Stop> {
-  // The horizon and the Sun's depth that each stop keeps to are the ones in the settings.
+  // The skyline and the Sun's depth that each stop keeps to are the ones in the settings.
   spec own = observer.chosen.place
   claim every stop in result {
     every time in stop.span.start..=stop.span.end {
       own.lowest_altitude(stop.patch, time) > F64(own.horizon)
         and own.sun_altitude(time) <= -F64(own.sun_depth)
+        and every obstacle in own.obstacles { not own.is_behind(obstacle, stop.patch, time) }
     }
   }
 

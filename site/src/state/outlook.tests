@@ -1,11 +1,12 @@
 import json
 import test_tabs { BrowserTab, css, open_tab, wait }
-import ../rules/fixtures { japan, kochi, sweep }
+import ../rules/fixtures { japan, kochi, ridge, sweep }
 import ../rules/observatory { Observatory }
+import ../rules/obstacles { Obstacle }
 import ../rules/patches { Patch }
 import ../rules/plan { Pace }
 import ../rules/settings { Settings, usual }
-import ../steps { are_drawn, fill_session, open_notebook, store_settings }
+import ../steps { are_drawn, count_up_at_dawn, fill_session, open_behind, open_notebook, settings_with, store_settings }
 
 with test_tabs
 
@@ -70,7 +71,7 @@ test "what's marked as suggested after dawn is the order that was shown before i
 }
 
 // Each of these gives another order for a morning that's worked out again.
-type Change = log_earlier_session | delete_session | raise_horizon | slow_down
+type Change = log_earlier_session | delete_session | raise_horizon | add_obstacle | slow_down
 
 test "whatever changes once the turns have begun, what's marked is the order that was followed" {
   set_time_limit(2m)
@@ -82,13 +83,14 @@ test "whatever changes once the turns have begun, what's marked is the order tha
   // It's 05:20, in the last turn, or else 06:00, after dawn.
   wait(each(11h + 20m, 12h))
   tab = open_tab("/")
-  match each(Change.log_earlier_session, :delete_session, :raise_horizon, :slow_down) {
+  match each(Change.log_earlier_session, :delete_session, :raise_horizon, :add_obstacle, :slow_down) {
     :log_earlier_session => {
       late = sweep("2027-03-01 04:00", patches.all.filter(it => order.has(it.name())))
       tab.store_file("sessions/{late.id}", json.encode(late).bytes)
     }
     :delete_session => tab.click("Delete 2027-02-28 04:00–05:00")
     :raise_horizon => store_settings(tab, Settings { ..usual, place: valley })
+    :add_obstacle => store_settings(tab, settings_with([Obstacle { ..ridge, to: 200, height: 60 }]))
     :slow_down =>
       store_settings(tab, Settings { ..usual, pace: Pace { patch_count: 3, minutes_each: 25 } })
   }
@@ -123,4 +125,32 @@ test "the order's times are those of the site's clock, on each morning" {
   expect tab.texts(css(".plan .when"))[8] == "05:30"
   tab.click("Morning after")
   expect tab.texts(css(".plan .when"))[8] == "05:31"
+}
+
+test "a ridge takes its patches out of the order, and out of those that are up at dawn" {
+  expect count_up_at_dawn(open_behind([])) == 174
+  tab = open_behind([ridge])
+  expect count_up_at_dawn(tab) is some(162..=164)
+  order = tab.texts(css(".plan li strong"))
+  expect order.size == 9 and not order.has("22h +40°") and not order.has("21h +20°")
+}
+
+test "a mast one degree wide takes the last stop" {
+  expect open_behind([]).texts(css(".plan li strong"))[8] == "20h 0°"
+  tab = open_behind([Obstacle { name: "Mast", from: 100, to: 101, height: 60 }])
+  expect tab.texts(css(".plan li strong"))[8] != "20h 0°" and count_up_at_dawn(tab) == 168
+}
+
+test "a house leaves seven patches, and closing the gap leaves none, but doesn't move the dawn" {
+  house = Obstacle { name: "House", from: 125, to: 70, height: 90 }
+  tab = open_behind([house])
+  expect count_up_at_dawn(tab) == 7
+
+  store_settings(tab, settings_with([house, Obstacle { ..house, from: 70, to: 125 }]))
+  expect tab.count(css(".plan li")) == 0
+  expect tab.texts(css(".plan .empty")) == [
+    "No patch is up in a dark sky for long enough this morning. "
+      + "Those behind your obstacles don't count.",
+  ]
+  expect tab.has_text(css(".conditions"), "Dark until 05:25.")
 }

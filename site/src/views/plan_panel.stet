@@ -16,7 +16,10 @@ pub view PlanPanel() {
         "The Sun never gets {observer.place.sun_depth}° below the horizon this night, so there's nothing to suggest."
       </p>
     } else {
-      <p class="empty">"No patch is up in a dark sky for long enough this morning."</p>
+      <p class="empty">
+        "No patch is up in a dark sky for long enough this morning."
+        if not observer.place.obstacles.is_empty() { " Those behind your obstacles don't count." }
+      </p>
     }
     <ol>
       for index, stop in outlook.stops key index {
