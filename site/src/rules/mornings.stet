@@ -10,6 +10,9 @@ const half_a_day = minutes_per_day / 2
 // A patch counts as new for this many mornings, and is announced this many ahead.
 pub const emerging_days = 14
 
+// No patch's way up takes longer than this.
+const days_per_year = 366
+
 pub data Morning {
   // When the Sun is lowest.
   midnight: Minute,
@@ -61,14 +64,24 @@ pub data Emergence { patch: Patch, in_days: Int }
 pub fn Emergence.is_out(self) -> Bool { @in_days <= 0 }
 
 // The patches that have lately come within reach in the east, or soon will, from the earliest to
-// the latest. To be within reach, a patch has to be up `minutes_needed` before dawn.
+// the latest. The last turn begins `minutes_needed` before dawn.
 pub fn emergences(place: Observatory, morning: Morning, minutes_needed: Int) -> List<Emergence> {
+  found = if place.obstacles.is_empty() {
+    over_the_horizon(place, morning, minutes_needed)
+  } else {
+    past_the_obstacles(place, morning, minutes_needed)
+  }
+
+  found.sorted_by(emerged => emerged.in_days)
+}
+
+// Over a level horizon, a patch is within reach once it's up as the last turn begins.
+fn over_the_horizon(place: Observatory, morning: Morning, minutes_needed: Int) -> List<Emergence> {
   last_chances = List.filled_by(2 * emerging_days + 1, index => {
     morning.plus_days(place, index - emerging_days).dawn.map(dawn => dawn - minutes_needed)
   })
 
-  found = patches.all.filter_map(patch => emergence(place, patch, last_chances))
-  found.sorted_by(emerged => emerged.in_days)
+  patches.all.filter_map(patch => emergence(place, patch, last_chances))
 }
 
 // `last_chances` has a time for each morning, with this morning's in the middle.
@@ -92,4 +105,52 @@ fn rises_into_reach(
   time = last_chance else return false
   if not place.is_rising(patch, time) or not place.is_up(patch, time) { return false }
   not (day_before is some(earlier) and place.is_up(patch, earlier))
+}
+
+// Among obstacles a patch may come and go, both within a turn and from one week to the next. So it
+// has to be clear for the whole last turn, and only the first time on its way up counts.
+fn past_the_obstacles(
+  place: Observatory,
+  morning: Morning,
+  minutes_needed: Int,
+) -> List<Emergence> {
+  today = days_per_year + emerging_days
+  turns = List.filled_by(today + emerging_days + 1, index => {
+    other = morning.plus_days(place, index - today)
+    LastTurn {
+      start: other.end() - minutes_needed,
+      end: other.end(),
+      has_dawn: other.dawn is not none,
+    }
+  })
+
+  oldest = today + 1 - emerging_days
+  patches.all.filter_map(patch => {
+    first = oldest + try turns[oldest..].find_where(
+      turn => place.is_rising(patch, turn.start) and turn.has_in_view(place, patch)
+    )
+    if was_in_view(place, patch, turns[..first]) { return none }
+    Emergence { patch, in_days: first - today }
+  })
+}
+
+data LastTurn { start: Minute, end: Minute, has_dawn: Bool }
+
+// Trying the end first rules most patches out much sooner.
+fn LastTurn.has_in_view(self, place: Observatory, patch: Patch) -> Bool {
+  if not @has_dawn or not place.is_clear(patch, @end) { return false }
+  for time in @start..@end {
+    if not place.is_clear(patch, time) { return false }
+  }
+
+  true
+}
+
+// Whether a patch was clear for the latest of these turns, or for any other on its way up.
+fn was_in_view(place: Observatory, patch: Patch, earlier: [LastTurn]) -> Bool {
+  // The way up began under the pole. The meridian is no sign of that, since a patch can slip back
+  // across it when dawn comes much earlier each day.
+  last_down = earlier.find_last_where(turn => place.hour_angle(patch.center(), turn.start) > 90.0)
+  way_up = earlier[min((last_down else -1) + 1, earlier.size - 1)..]
+  way_up.last_where(turn => turn.has_in_view(place, patch)) is not none
 }

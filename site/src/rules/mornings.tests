@@ -1,4 +1,5 @@
-import ./fixtures { japan, kochi, utc }
+import ./fixtures { japan, kochi, kochi_with, ridge, utc }
+import ./obstacles { Obstacle }
 
 const tromso = Observatory { ..kochi, latitude: 69.65, longitude: 18.96 }
 
@@ -102,4 +103,70 @@ test "every patch that rises into reach is announced, and is then out for 14 mor
   }
 
   expect count > 0
+}
+
+fn days_to_emerge(patch: Patch, place: Observatory, date: Str) -> Int? {
+  found = emergences(place, Morning(place, japan("2027-{date} 00:00")), 10)
+  found.first_where(emerged => emerged.patch == patch)?.in_days
+}
+
+test "a ridge puts off the patches that rise behind it, and no others" {
+  place = kochi_with([ridge])
+  expect days_to_emerge(patches.at(21, 11), place, "03-02") is none
+  expect days_to_emerge(patches.at(21, 11), place, "03-28") is some(-3..=-1)
+  expect days_to_emerge(patches.at(20, 12), place, "03-02") is some(-9..=-7)
+  expect days_to_emerge(patches.at(20, 9), place, "03-02") == -8
+  expect days_to_emerge(patches.at(21, 13), place, "03-02") is some(3..=6)
+}
+
+test "passing behind a hill doesn't make a patch new again, but rising behind it puts it off" {
+  place = kochi_with([Obstacle { name: "Hill", from: 100, to: 130, height: 35 }])
+  passing = patches.at(19, 10)
+  expect days_to_emerge(passing, place, "01-26") == 0
+  for (date, is_clear) in [("02-25", false), ("03-18", true)] {
+    dawn = Morning(place, japan("2027-{date} 00:00")).end()
+    expect place.is_clear(passing, dawn - 10) == is_clear
+  }
+
+  expect days_to_emerge(passing, place, each("03-10", "03-20")) is none
+  expect days_to_emerge(patches.at(19, 9), place, "03-20") is some(8..=10)
+}
+
+// Follows a patch forward through the mornings, and gives the ones on which it came out.
+fn first_mornings(place: Observatory, patch: Patch, days: [Morning], minutes: Int) -> List<Int> {
+  var found = List<Int>(), was_clear = true, has_been_clear = true, last_angle = 0.0
+  for day, morning in days {
+    start = morning.end() - minutes
+    angle = sky.signed(sky.sidereal_angle(start, place.longitude) - patch.center().ra)
+    if angle < last_angle - 180.0 { has_been_clear = false }
+    is_clear = morning.dawn is not none
+      and List.filled_by(minutes + 1, i => start + i).all(time => place.is_clear(patch, time))
+    if is_clear and angle < 0.0 and not was_clear and not has_been_clear { found.push(day) }
+    (was_clear, has_been_clear, last_angle) = (is_clear, has_been_clear or is_clear, angle)
+  }
+
+  found
+}
+
+test "among obstacles, the lists are those that come of following each patch through the year" {
+  set_time_limit(3m)
+
+  (latitude, minutes) = each((33.56, 10), (34.71, 4), (-31.3, 3), (0.0, 2), (50.0, 2), (58.0, 2))
+  obstacles = [
+    Obstacle { name: "Wood", from: 340, to: 25, height: 30 },
+    Obstacle { name: "Block", from: 60, to: 110, height: 70 },
+    Obstacle { name: "Mast", from: 170, to: 171, height: 50 },
+  ]
+  place = Observatory { ..kochi_with(obstacles), latitude }
+  start = Morning(place, japan("2026-01-01 00:00"))
+  days = List.filled_by(760, day => start.plus_days(place, day))
+  firsts = patches.all.map(patch => (patch, first_mornings(place, patch, days, minutes)))
+  expect firsts.count(((_, found)) => not found.is_empty()) > 100
+  for today in 380..745 by 20 {
+    expected = firsts.filter_map(((patch, found)) => {
+      Emergence { patch, in_days: (try found.first_where(day => -13 <= day - today <= 14)) - today }
+    })
+
+    expect emergences(place, days[today], minutes) == expected.sorted_by(it => it.in_days)
+  }
 }

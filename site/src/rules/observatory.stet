@@ -31,7 +31,7 @@ pub data Observatory {
 // Old settings leave the obstacles out, but a null in their place is damage.
 pub Observatory is Json { null_is_none = false }
 
-fn Observatory.hour_angle(self, position: Position, time: Minute) -> F64 {
+pub fn Observatory.hour_angle(self, position: Position, time: Minute) -> F64 {
   sky.signed(sky.sidereal_angle(time, @longitude) - position.ra)
 }
 

@@ -1,6 +1,6 @@
-import test_tabs { css }
-import ../rules/fixtures { sweep }
-import ../steps { are_drawn, open_notebook }
+import test_tabs { BrowserTab, css }
+import ../rules/fixtures { ridge, sweep }
+import ../steps { are_drawn, open_behind, open_notebook }
 
 with test_tabs
 
@@ -33,4 +33,25 @@ test "a phone's chart turns to a patch that's picked from a list" {
   expect not tab.texts(css(".hour")).has("1h")
   tab.click(css("#emerged li:last-child button"))
   expect tab.texts(css(".hour")).has("1h") and are_drawn(tab, "pointed", ["1h +60°"])
+}
+
+fn date_of(tab: BrowserTab, name: Str) -> Text {
+  row = tab.texts(css(".lists strong")).find_where(it => it == name) else panic("it isn't listed")
+  tab.texts(css(".lists li small"))[row]
+}
+
+test "both lists, the outlines and the order's labels follow the dates that a ridge gives" {
+  set_time_limit(2m)
+
+  tab = open_behind([ridge])
+  emerged = tab.texts(css("#emerged strong"))
+  expect not emerged.has("21h +20°") and are_drawn(tab, "emerging", emerged.map(name => name[..]))
+  expect date_of(tab, "20h 0°") == "Since Feb 22"
+  expect date_of(tab, "20h +30°") is "Since Feb 21" | "Since Feb 22" | "Since Feb 23"
+  expect date_of(tab, "21h +40°") is "From Mar 5" | "From Mar 6" | "From Mar 7" | "From Mar 8"
+  expect tab.texts(css(".plan li:has(.new) strong")).all(name => emerged.has(name))
+
+  for _ in 0..26 { tab.click("Morning after") }
+  expect tab.texts(css(".morning h2")) == ["Sunday, Mar 28"]
+  expect date_of(tab, "21h +20°") is "Since Mar 25" | "Since Mar 26" | "Since Mar 27"
 }
