@@ -88,3 +88,10 @@ pub fn mark_by_keys(tab: BrowserTab) {
   tab.press_in(css("#chart"), "left")
   tab.press("space")
 }
+
+// Types a name, two bearings and a height, in the settings.
+pub fn fill_obstacle(tab: BrowserTab, number: Int, typed: [Str]) {
+  for i, text in typed {
+    tab.type(css("[aria-label='Obstacle {number}'] label:nth-child({i + 1}) input"), text)
+  }
+}

@@ -1,5 +1,6 @@
 // The ridges, roofs and masts that stand above the observer's horizon.
 import json { Json }
+import unicode
 import ./sky { Direction }
 
 pub const most = 36
@@ -29,4 +30,49 @@ pub fn Obstacle.distance_to(self, direction: Direction) -> F64 {
   along = sky.cos(direction.altitude) * sky.cos(@degrees_aside(direction.azimuth))
   nearest = min(up.atan2(along).to_degrees(), F64(@height))
   sky.arccos(up * sky.sin(nearest) + along * sky.cos(nearest))
+}
+
+// An obstacle as it's being typed. A number is none while its field is empty or invalid.
+pub data Entry { key id: Int, name: Text = "", from: Bearing? = none, to: Bearing? = none, height: Height? = none }
+
+pub table Mistake | advice: Str {
+  no_bearing | "Give both bearings, in whole degrees from 0 to 360."
+  no_width | "The two bearings can't point the same way."
+  no_height | "Give the height, in whole degrees from 1 to 90."
+}
+
+pub fn entries_for(obstacles: [Obstacle]) -> List<Entry> {
+  List.filled_by(obstacles.size, id => {
+    kept = obstacles[id]
+    Entry { id, name: kept.name, from: kept.from, to: kept.to, height: kept.height }
+  })
+}
+
+pub fn Entry.to_obstacle(self) -> Obstacle {
+  claim succeeds == (@from is some(from) and @to is some(to) and @height is not none and (to - from).abs() is not (0 | 360))
+  claim if succeeds { @from == result.from and @to == result.to and @height == result.height }
+
+  (some(from), some(to)) = (@from, @to) else fail Mistake.no_bearing
+  if from % 360 == to % 360 { fail Mistake.no_width }
+  height = @height else fail Mistake.no_height
+  name = unicode.trim(@name)
+  Obstacle { name: if name.is_empty() { "Obstacle" } else { name }, from, to, height }
+}
+
+pub fn Entry.mistake(self) -> Mistake? {
+  _ = @to_obstacle() catch mistake { return mistake }
+  none
+}
+
+// It's none if any entry has a mistake, since to leave that one out would uncover hidden sky.
+pub fn from_entries(entries: [Entry]) -> Obstacles? {
+  claim if result is some(found) {
+    found.size == entries.size and every i, entry in entries {
+      entry.from == found[i].from and entry.to == found[i].to and entry.height == found[i].height
+    }
+  }
+
+  var found = List<Obstacle>()
+  for entry in entries { found.push(entry.to_obstacle() catch _ { return none }) }
+  Obstacles.of(found)
 }

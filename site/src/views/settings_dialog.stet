@@ -4,18 +4,22 @@ import locale
 import text_search
 import widgets/combobox { Combobox }
 import widgets/dialog { Dialog }
+import ../rules/obstacles
 import ../rules/settings { Settings }
 import ../rules/towns { Town }
 import ../state/observer
 import ../state/site_clock
+import ./obstacle_fields { ObstacleFields }
 
 pub view SettingsDialog(on.close) {
   var seen = observer.chosen
   var typed = observer.chosen
+  var entries = obstacles.entries_for(observer.place.obstacles)
   live is_zone_known = site_clock.is_known_zone(@typed.zone)
 
   fn save() {
     if not @is_zone_known { return Window.focus("zone") }
+    @typed.place.obstacles = obstacles.from_entries(@entries) else return obstacle_fields.focus_mistake(@entries)
     if @typed.site_name.is_blank() { @typed.site_name = "My site" }
     if observer.choose(@typed, @seen) { on.close() }
   }
@@ -27,6 +31,8 @@ pub view SettingsDialog(on.close) {
       if not @is_zone_known {
         <p class="danger" role="alert">"Name a time zone such as Asia/Tokyo."</p>
       }
+      <h2>"Your skyline"</h2>
+      <ObstacleFields entries={edit @entries}/>
       <h2>"How you sweep"</h2>
       <HabitFields typed={edit @typed}/>
       if observer.chosen != @seen {
