@@ -1,14 +1,17 @@
 // The part of the settings where obstacles are added, changed and removed.
 import icons { Icon }
+import ../rules/observatory { Horizon }
 import ../rules/obstacles { Entry }
+import ./skyline { Skyline }
 
 pub fn focus_mistake(entries: [Entry]) {
   entry = entries.first_where(it => it.mistake() is not none) else return
   Window.focus("obstacle-{entry.id}-to")
 }
 
-pub view ObstacleFields(edit entries: List<Entry>) {
+pub view ObstacleFields(horizon: Horizon, edit entries: List<Entry>) {
   var next_id = @entries.size
+  live complete = @entries.filter_map(entry => some(entry.to_obstacle() catch _ { return none }))
   live is_full = @entries.size >= obstacles.most
 
   fn add() {
@@ -18,6 +21,7 @@ pub view ObstacleFields(edit entries: List<Entry>) {
   }
 
   <div class="obstacles" tabindex="-1">
+    <Skyline horizon={horizon} standing={@complete}/>
     <small class="muted">
       "An obstacle hides the sky from the ground up to its height, clockwise from one bearing to "
       "the other. Bearings run from true north through east, and a compass in Japan is about 8° out."

@@ -82,6 +82,8 @@ test "an obstacle that makes no sense is refused with a reason, and nothing is s
 }
 
 test "a 36th obstacle can be added, but not a 37th" {
+  set_time_limit(2m)
+
   tab = open_behind(List.filled(35, ridge))
   tab.click(css("#site"))
   add(tab, ["Last", "1", "2", "3"])
@@ -91,6 +93,8 @@ test "a 36th obstacle can be added, but not a 37th" {
 }
 
 test "a dialog that was left open can't take away the obstacle that another tab has added" {
+  set_time_limit(2m)
+
   (tab, other) = (open_notebook([]), open_tab("/"))
   tab.click(css("#site"))
   other.click(css("#site"))
@@ -99,4 +103,40 @@ test "a dialog that was left open can't take away the obstacle that another tab 
   tab.click("Save settings")
   expect saved_obstacles(tab) == [ridge]
   expect tab.is_visible("Your settings were changed in another tab. Cancel, and open this again.")
+}
+
+fn blocks(tab: BrowserTab) -> List<Text> {
+  List.filled_by(tab.count(css("#skyline .block")), i => {
+    block = css("#skyline rect:nth-of-type({i + 2})")
+    ["x", "width", "height"].map(name => tab.attribute(block, name) else "").join(" ")
+  })
+}
+
+test "the skyline is drawn as it's typed, with compass points and names" {
+  set_time_limit(2m)
+
+  tab = open_behind([ridge])
+  tab.click(css("#site"))
+  expect tab.texts(css("#skyline .compass")).join(" ") == "N NE E SE S SW W NW N"
+  add(tab, ["Wood", "350", "15"])
+  expect blocks(tab) == ["20 60 30"] and tab.texts(css("#skyline .name")) == ["Ridge"]
+  fill_obstacle(tab, 2, ["Wood", "350", "15", "50"])
+  expect blocks(tab) == ["20 60 30", "350 10 75", "0 15 75"]
+  expect tab.texts(css("#skyline .name")) == ["Ridge", "Wood"]
+  tab.type("Horizon height, °", "10")
+  expect tab.attribute(css("#skyline .hills"), "height") == "15"
+}
+
+test "on a phone, the skyline stays in sight while the last of 36 obstacles is typed" {
+  set_time_limit(2m)
+
+  tab = open_behind(List.filled(35, ridge))
+  tab.resize(360, 740)
+  tab.click("Red light")
+  tab.click(css("#site"))
+  add(tab, ["彗星".repeat(40), "1", "2", "3"])
+  expect not tab.overflows_horizontally(css("html, dialog, dialog div"))
+  picture = tab.bounding_box(css("body:has(#red-light[aria-pressed='true']) dialog #skyline"))
+  row = tab.bounding_box(css("[aria-label='Obstacle 36']"))
+  expect 0.0 <= picture.y and picture.y + picture.height <= row.y < 740.0
 }

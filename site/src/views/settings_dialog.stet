@@ -32,7 +32,7 @@ pub view SettingsDialog(on.close) {
         <p class="danger" role="alert">"Name a time zone such as Asia/Tokyo."</p>
       }
       <h2>"Your skyline"</h2>
-      <ObstacleFields entries={edit @entries}/>
+      <ObstacleFields horizon={@typed.place.horizon} entries={edit @entries}/>
       <h2>"How you sweep"</h2>
       <HabitFields typed={edit @typed}/>
       if observer.chosen != @seen {
