@@ -2,6 +2,7 @@
 import ../rules/observatory { Observatory }
 import ../rules/patches { Patch, band_count, hour_count }
 import ../rules/sky { Position, degrees_per_hour }
+import ../rules/spans { Minute }
 import ./shapes { Point }
 
 pub const cell_width = 40.0
@@ -70,6 +71,44 @@ fn declinations_up(place: Observatory, hour_angle: F64) -> (F64, F64) {
   peak = toward_pole.atan2(toward_equator).to_degrees()
   reach = sky.arccos(sky.sin(F64(place.horizon)) / max(toward_pole.hypot(toward_equator), 1e-9))
   ((peak - reach).clamp(-91.0, 91.0), (peak + reach).clamp(-91.0, 91.0))
+}
+
+// Paths of the sky that's above the horizon but behind an obstacle.
+pub data Shade { area: Text = "", edges: Text = "" }
+
+pub fn Frame.hidden_sky(self, place: Observatory, time: Minute) -> Shade {
+  // An outline that goes round the pole ends a whole turn from its start, so it's closed by way of
+  // the pole's side of the chart. For any other, that adds nothing.
+  pole = if place.latitude < 0.0 { height } else { 0.0 }
+  var shade = Shade {}
+  for obstacle in place.obstacles {
+    if obstacle.height <= place.horizon { continue }
+    outline = obstacle.outline(place.horizon).map(direction => place.position(direction, time))
+    for points in @unrolled(outline) {
+      edge = shapes.line(points)
+      shade.edges += edge
+      shade.area += "{edge}L{points[points.size - 1].x.to_fixed(1)} {pole}L{points[0].x.to_fixed(1)} {pole}Z"
+    }
+  }
+
+  shade
+}
+
+// An unbroken line through the positions, once for each turn of the sky that brings some into view.
+fn Frame.unrolled(self, positions: [Position]) -> List<List<Point>> {
+  turn = F64(hour_count) * cell_width
+  var line = List<Point>()
+  for position in positions {
+    at = @locate(position)
+    turns_behind = (((line.last()?.x else at.x) - at.x) / turn).round()
+    line.push(Point { ..at, x: at.x + turns_behind * turn })
+  }
+
+  [-2.0, -1.0, 0.0, 1.0, 2.0]
+    .map(turns => line.map(point => Point { ..point, x: point.x + turns * turn }))
+    .filter(
+      points => points.any(point => point.x > 0.0) and points.any(point => point.x < @width())
+    )
 }
 
 // The point under a pointer, when the chart and its margins are drawn `drawn_width` pixels wide.

@@ -1,5 +1,6 @@
 // Where things go in the view from the observing site. The projection is stereographic, which keeps
 // the horizon straight and the constellations in shape.
+import ../rules/obstacles { Obstacle }
 import ../rules/sky { Direction }
 import ./shapes { Point }
 
@@ -38,6 +39,10 @@ pub fn Camera.hills(self, horizon: F64) -> List<Point> {
   })
 
   ridge + [Point { x: 2.0 * width, y: height }, Point { x: -width, y: height }]
+}
+
+pub fn Camera.silhouette(self, obstacle: Obstacle) -> Text {
+  shapes.outline(obstacle.outline(0).map(direction => @locate(direction)))
 }
 
 pub table Compass | label: Str {

@@ -43,6 +43,15 @@ pub fn Observatory.direction(self, position: Position, time: Minute) -> Directio
   }
 }
 
+// The formulas that turn the stars' sphere into the observer's also turn it back.
+pub fn Observatory.position(self, direction: Direction, time: Minute) -> Position {
+  hour_angle = sky.azimuth(direction.azimuth, direction.altitude, @latitude)
+  Position {
+    ra: (sky.sidereal_angle(time, @longitude) - hour_angle).floor_mod(360.0),
+    dec: sky.altitude(direction.azimuth, direction.altitude, @latitude),
+  }
+}
+
 pub fn Observatory.sun_altitude(self, time: Minute) -> F64 {
   sun = sky.sun(time)
   sky.altitude(@hour_angle(sun, time), sun.dec, @latitude)

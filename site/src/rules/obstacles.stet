@@ -32,6 +32,18 @@ pub fn Obstacle.distance_to(self, direction: Direction) -> F64 {
   sky.arccos(up * sky.sin(nearest) + along * sky.cos(nearest))
 }
 
+// A point for each degree of the way round it and back to the start, cut off at the height `foot`.
+pub fn Obstacle.outline(self, foot: Int) -> List<Direction> {
+  var points = List<(Int, Int)>()
+  for up in foot..@height { points.push((up, 0)) }
+  for round in 0..@width() { points.push((@height, round)) }
+  for down in reverse foot..=@height { points.push((down, @width())) }
+  for round in reverse 0..@width() { points.push((foot, round)) }
+
+  // A point on the ground itself could be one that a picture has no single place for.
+  points.map(((up, round)) => Direction { altitude: max(F64(up), 0.1), azimuth: F64(@from + round) })
+}
+
 // An obstacle as it's being typed. A number is none while its field is empty or invalid.
 pub data Entry { key id: Int, name: Text = "", from: Bearing? = none, to: Bearing? = none, height: Height? = none }
 

@@ -17,6 +17,14 @@ pub fn is_inside(obstacle: Obstacle, direction: Direction) -> Bool {
   direction.altitude <= F64(obstacle.height) and is_between_sides(obstacle, direction.azimuth)
 }
 
+// Within half a degree or so of an edge, a picture may go either way.
+pub fn is_near_edge(obstacle: Obstacle, direction: Direction) -> Bool {
+  (direction.altitude - F64(obstacle.height)).abs() < 0.5
+    or [obstacle.from, obstacle.to].any(side => {
+      sky.signed(direction.azimuth - F64(side)).abs() * sky.cos(direction.altitude) < 0.5
+    })
+}
+
 // The sides and the top, among the stars.
 fn edges(place: Observatory, obstacle: Obstacle, time: Minute) -> List<Position> {
   var points = List<Direction>()

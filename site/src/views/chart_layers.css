@@ -9,6 +9,8 @@ text { font-size: 11px; fill: var(--muted-foreground) }
 .star-name { font-size: 10px; fill: #dfe7ffcc }
 
 .ground { fill: #03050b; fill-opacity: 0.5; fill-rule: evenodd }
+.behind { fill: #03050b; fill-opacity: 0.6 }
+.skyline { fill: none; stroke: var(--horizon); stroke-width: 0.7; stroke-opacity: 0.8 }
 .horizon { fill: none; stroke: var(--horizon); stroke-width: 1.3 }
 
 .sun text { text-anchor: middle; fill: #ffd98a }

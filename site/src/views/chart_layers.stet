@@ -41,8 +41,11 @@ pub view Stars(frame: Frame) {
 pub view Ground(frame: Frame, time: Minute) {
   live sidereal_angle = sky.sidereal_angle(time, observer.place.longitude)
   live horizon = shapes.outline(frame.visible_sky(observer.place, @sidereal_angle))
+  live hidden = frame.hidden_sky(observer.place, time)
 
   <path class="ground" d="M0 0H{frame.width()}V{chart.height}H0Z{@horizon}"/>
+  <path class="behind" d={@hidden.area}/>
+  <path class="skyline" d={@hidden.edges}/>
   <path class="horizon" d={@horizon}/>
 }
 

@@ -14,3 +14,4 @@
 i { width: 1rem; height: 0.75rem; border: 1px solid #ffffff22; border-radius: 2px }
 i.emerging { border-color: var(--dawn) }
 i.horizon { height: 0; border-color: var(--horizon) }
+i.behind { border-color: var(--horizon); border-bottom: 0; border-radius: 0.5rem 0.5rem 0 0; background: #03050b }

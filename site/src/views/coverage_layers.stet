@@ -2,6 +2,7 @@
 import ../drawing/chart { Frame, cell_height, cell_width }
 import ../rules/coverage { Age }
 import ../rules/patches { Patch }
+import ../state/observer
 import ../state/outlook
 import ../state/site_clock
 
@@ -52,5 +53,6 @@ pub view Legend() {
     <li><i class="hazy"></i>"last look was hazy"</li>
     <li><i class="emerging"></i>"out of the twilight"</li>
     <li><i class="horizon"></i>"your horizon at {site_clock.text(outlook.shown_time)}"</li>
+    if not observer.place.obstacles.is_empty() { <li><i class="behind"></i>"behind an obstacle"</li> }
   </ul>
 }

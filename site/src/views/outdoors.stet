@@ -87,6 +87,9 @@ view Stars(scene: Scene, named: Str) {
 }
 
 view Land(camera: Camera) {
+  for i, obstacle in observer.place.obstacles key i {
+    <path class="obstacle" d={camera.silhouette(obstacle)}/>
+  }
   <path class="hills" d={shapes.outline(camera.hills(F64(observer.place.horizon)))}/>
   for point in Compass.all {
     if camera.sees(point.direction()) {

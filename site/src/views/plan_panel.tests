@@ -1,8 +1,14 @@
 import test_tabs { css, open_tab, wait }
-import ../rules/fixtures { sweep }
+import ../drawing/filling { Filling }
+import ../drawing/shapes { Point }
+import ../rules/fixtures { ridge, sweep }
+import ../rules/obstacles { Obstacle }
 import ../rules/patches
 import ../rules/sessions { Session }
-import ../steps { are_drawn, fill_session, mark_by_keys, open_notebook }
+import ../steps {
+  are_drawn, fill_session, mark_by_keys, open_behind, open_notebook, settings_with, spot,
+  store_settings,
+}
 
 with test_tabs
 
@@ -81,4 +87,29 @@ test "the chart's horizon is that of the stop that's shown" {
   // At 05:15 it crosses 20h at −26.60°.
   path = open_notebook([]).attribute(css("#chart .horizon"), "d") else ""
   expect path.contains("L400.0 326.5L")
+}
+
+test "the chart shades what the ridge hides at the time of the stop that's shown" {
+  tab = open_behind([ridge])
+  spots = [spot(22, 40), spot(20, 0), spot(22, 30), spot(20, 30)].map(((x, y)) => Point { x, y })
+  at_dawn = Filling(tab.attribute(css("#chart .behind"), "d") else "")
+  expect spots.map(point => at_dawn.covers(point)) == [true, false, true, false]
+  expect tab.is_visible("behind an obstacle")
+
+  // At 03:55 the third is below the horizon, and the fourth is 18° up.
+  tab.click(css(".plan li:first-child button"))
+  earlier = Filling(tab.attribute(css("#chart .behind"), "d") else "")
+  expect spots.map(point => earlier.covers(point)) == [true, false, false, true]
+}
+
+test "the view from the site draws an obstacle where it stands" {
+  tab = open_notebook([all_but_three()])
+  store_settings(tab, settings_with([Obstacle { name: "Barn", from: 120, to: 130, height: 20 }]))
+  expect tab.has_text(css(".plan figcaption"), "in the east (97°)")
+
+  // Its foot runs from 180 + 346 × tan(23° / 2), which is 250, to 282.
+  barn = Filling(tab.attribute(css("#outdoors .obstacle"), "d") else "")
+  expect [245.0, 255.0, 278.0, 287.0].map(x => barn.covers(Point { x, y: 175.0 }))
+    == [false, true, true, false]
+  expect barn.covers(Point { x: 263.0, y: 120.0 }) and not barn.covers(Point { x: 263.0, y: 110.0 })
 }
