@@ -1,6 +1,7 @@
 import test_tabs { css }
-import ../rules/fixtures { sweep }
-import ../steps { are_drawn, drag, open_notebook, point, spot }
+import ../rules/fixtures { ridge, sweep }
+import ../rules/obstacles { Obstacle }
+import ../steps { are_drawn, drag, open_behind, open_notebook, point, spot }
 
 with test_tabs
 
@@ -39,8 +40,11 @@ test "pointing at a patch tells its history, however the chart is turned" {
   ])
   tab.click("Turn the chart east")
   point(tab, spot(15, 30))
-  expect tab.texts(css(".readout > *"))
-    == ["18h +30°, near Vega", "Unseen for 20 days. You had a hazy look on Feb 25, 2027."]
+  expect tab.texts(css(".readout h2, .readout p")) == [
+    "18h +30°, near Vega",
+    "Unseen for 20 days. You had a hazy look on Feb 25, 2027.",
+    "At 05:15 it's clear.",
+  ]
 }
 
 test "a drag ends when the chart loses the focus" {
@@ -50,4 +54,41 @@ test "a drag ends when the chart loses the focus" {
   tab.focus("Morning after")
   point(tab, spot(12, 0))
   expect are_drawn(tab, "marked", ["15h 0°"])
+}
+
+test "pointing at a patch says if it's clear, below the horizon, or hidden, and by what" {
+  tab = open_behind([ridge, Obstacle { name: "Mast", from: 50, to: 51, height: 15 }])
+  for (at, sight) in [
+    (spot(22, 40), "hidden by Ridge and Mast"),
+    (spot(21, 20), "hidden by Ridge"),
+    (spot(20, 0), "clear"),
+    (spot(21, 0), "below the horizon"),
+    // Some of this one is behind the ridge, and the rest hasn't risen.
+    (spot(22, 20), "below the horizon"),
+  ] {
+    point(tab, at)
+    expect tab.texts(css(".sight")) == ["At 05:15 it's {sight}."]
+  }
+
+  tab.click(css(".plan li:first-child button"))
+  point(tab, spot(20, 30))
+  expect tab.texts(css(".sight")) == ["At 03:55 it's hidden by Ridge."]
+}
+
+test "a phone names all 36 obstacles that hide a patch, and the grid doesn't move" {
+  set_time_limit(2m)
+
+  tab = open_behind(List.filled_by(36, i => Obstacle {
+    name: "Tree {i}",
+    from: 60,
+    to: 120,
+    height: 40,
+  }))
+
+  tab.resize(360, 740)
+  tab.focus(css("#chart"))
+  before = tab.bounding_box(css("#chart"))
+  tab.press("up")
+  expect tab.has_text(css(".sight"), "Tree 0, Tree 1") and tab.has_text(css(".sight"), "Tree 35.")
+  expect tab.bounding_box(css("#chart")) == before and not tab.overflows_horizontally(css("html"))
 }

@@ -3,8 +3,12 @@
 .readout h2 { overflow: hidden; text-overflow: ellipsis; white-space: nowrap }
 
 /* The readout's height is fixed, or the grid would move under a drag as the words changed. */
-.readout p { height: 1lh }
-@media (max-width: 40rem) { .readout p { height: 2lh; font-size: 0.85rem } }
+.lines { height: 2lh; margin-top: 0.3rem }
+.lines p { margin: 0 }
+@media (max-width: 40rem) { .lines { height: 3lh; font-size: 0.85rem } }
+
+/* So a long list of obstacles runs on over the top of the grid. */
+.sight { position: relative; z-index: 1; background: var(--card); overflow-wrap: anywhere; pointer-events: none }
 
 .for-touch { display: none }
 @media (pointer: coarse) {

@@ -1,10 +1,13 @@
 import icons { Icon }
+import locale
 import ../drawing/chart { Frame }
 import ../rules/patches { Patch }
 import ../rules/sky
 import ../state/brush
 import ../state/editor
+import ../state/observer
 import ../state/outlook
+import ../state/site_clock
 import ./chart_grid { ChartGrid }
 import ./coverage_layers { Legend }
 import ./words
@@ -72,10 +75,13 @@ view Readout() {
   <div class="readout" aria-live="polite">
     if brush.pointed is some(patch) {
       <h2>"{patch.name()}, {words.landmark(patch)}"</h2>
-      <p class="muted">{history(patch)}</p>
+      <div class="lines">
+        <p class="muted">{history(patch)}</p>
+        <p class="sight">"At {site_clock.text(outlook.shown_time)} it's {sight(patch)}."</p>
+      </div>
     } else {
       <h2>"Your swept sky"</h2>
-      <p class="muted">
+      <p class="lines muted">
         <span class="for-mouse">"Drag over the patches that you covered to log a session."</span>
         <span class="for-touch">
           if editor.is_open {
@@ -93,4 +99,11 @@ fn history(patch: Patch) -> Text {
   unseen = words.unseen(outlook.swept.days_unseen(patch))
   hazy_look = outlook.swept.hazy_look(patch) else return "{unseen}."
   "{unseen}. You had a hazy look on {words.date(hazy_look)}."
+}
+
+fn sight(patch: Patch) -> Text {
+  (place, time) = (observer.place, outlook.shown_time)
+  if not place.is_up(patch, time) { return "below the horizon" }
+  names = place.obstacles.filter(it => place.is_behind(it, patch, time)).map(it => it.name)
+  if names.is_empty() { "clear" } else { "hidden by {locale.list(names)}" }
 }
