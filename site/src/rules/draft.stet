@@ -80,5 +80,16 @@ pub fn count_out_of_sight(session: Session, place: Observatory) -> Int {
   times = List.filled_by(9, step => session.span.start + session.span.length() * step / 8)
   session.patches.count(
     patch => times.all(at => place.direction(patch.center(), at).altitude < 0.0)
+      or stays_hidden(patch, session.span, place)
   )
+}
+
+// Every minute is tried, since a patch soon crosses a gap between two obstacles.
+fn stays_hidden(patch: Patch, span: Span, place: Observatory) -> Bool {
+  for time in span.start..=span.end {
+    middle = place.direction(patch.center(), time)
+    if middle.altitude >= 0.0 and not place.obstacles.any(it => it.hides(middle)) { return false }
+  }
+
+  true
 }

@@ -23,6 +23,10 @@ fn Obstacle.degrees_aside(self, azimuth: F64) -> F64 {
   max(sky.signed(azimuth - F64(@from) - half_width).abs() - half_width, 0.0)
 }
 
+pub fn Obstacle.hides(self, direction: Direction) -> Bool {
+  direction.altitude <= F64(@height) and @degrees_aside(direction.azimuth) == 0.0
+}
+
 // The angle on the sky to its nearest point, from a direction that's above the ground.
 pub fn Obstacle.distance_to(self, direction: Direction) -> F64 {
   // These are the direction's parts in the upright plane through that point.
@@ -41,16 +45,25 @@ pub fn Obstacle.outline(self, foot: Int) -> List<Direction> {
   for round in reverse 0..@width() { points.push((foot, round)) }
 
   // A point on the ground itself could be one that a picture has no single place for.
-  points.map(((up, round)) => Direction { altitude: max(F64(up), 0.1), azimuth: F64(@from + round) })
+  points.map(((up, round)) => Direction {
+    altitude: max(F64(up), 0.1),
+    azimuth: F64(@from + round),
+  })
 }
 
 // An obstacle as it's being typed. A number is none while its field is empty or invalid.
-pub data Entry { key id: Int, name: Text = "", from: Bearing? = none, to: Bearing? = none, height: Height? = none }
+pub data Entry {
+  key id: Int,
+  name: Text = "",
+  from: Bearing? = none,
+  to: Bearing? = none,
+  height: Height? = none,
+}
 
 pub table Mistake | advice: Str {
-  no_bearing | "Give both bearings, in whole degrees from 0 to 360."
-  no_width | "The two bearings can't point the same way."
-  no_height | "Give the height, in whole degrees from 1 to 90."
+  no_bearing      | "Give both bearings, in whole degrees from 0 to 360."
+  no_width        | "The two bearings can't point the same way."
+  no_height       | "Give the height, in whole degrees from 1 to 90."
 }
 
 pub fn entries_for(obstacles: [Obstacle]) -> List<Entry> {
@@ -61,8 +74,14 @@ pub fn entries_for(obstacles: [Obstacle]) -> List<Entry> {
 }
 
 pub fn Entry.to_obstacle(self) -> Obstacle {
-  claim succeeds == (@from is some(from) and @to is some(to) and @height is not none and (to - from).abs() is not (0 | 360))
-  claim if succeeds { @from == result.from and @to == result.to and @height == result.height }
+  claim succeeds
+    == (@from is some(from)
+      and @to is some(to)
+      and @height is not none
+      and (to - from).abs() is not (0 | 360))
+  claim if succeeds {
+    @from == result.from and @to == result.to and @height == result.height
+  }
 
   (some(from), some(to)) = (@from, @to) else fail Mistake.no_bearing
   if from % 360 == to % 360 { fail Mistake.no_width }
@@ -85,6 +104,9 @@ pub fn from_entries(entries: [Entry]) -> Obstacles? {
   }
 
   var found = List<Obstacle>()
-  for entry in entries { found.push(entry.to_obstacle() catch _ { return none }) }
+  for entry in entries {
+    found.push(entry.to_obstacle() catch _ { return none })
+  }
+
   Obstacles.of(found)
 }

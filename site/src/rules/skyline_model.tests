@@ -62,9 +62,14 @@ fn distance(point: Position, patch: Patch) -> F64 {
   }
 
   // From just beyond a pole, the nearest point is the pole itself.
-  [nearest, Position { ..nearest, dec: middle.dec - 5.0 }, Position { ..nearest, dec: middle.dec + 5.0 }]
-    .map(other => sky.separation(point, other))
-    .min() else panic("there are three")
+  [
+    nearest,
+    Position { ..nearest, dec: middle.dec - 5.0 },
+    Position { ..nearest, dec: middle.dec + 5.0 },
+  ]
+      .map(other => sky.separation(point, other))
+      .min()
+    else panic("there are three")
 }
 
 // The patches, which have to be up, each with its angle from the obstacle, or 2° if it's further.

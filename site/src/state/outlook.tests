@@ -6,7 +6,10 @@ import ../rules/obstacles { Obstacle }
 import ../rules/patches { Patch }
 import ../rules/plan { Pace }
 import ../rules/settings { Settings, usual }
-import ../steps { are_drawn, count_up_at_dawn, fill_session, open_behind, open_notebook, settings_with, store_settings }
+import ../steps {
+  are_drawn, count_up_at_dawn, fill_session, open_behind, open_notebook, settings_with,
+  store_settings,
+}
 
 with test_tabs
 
@@ -83,7 +86,9 @@ test "whatever changes once the turns have begun, what's marked is the order tha
   // It's 05:20, in the last turn, or else 06:00, after dawn.
   wait(each(11h + 20m, 12h))
   tab = open_tab("/")
-  match each(Change.log_earlier_session, :delete_session, :raise_horizon, :add_obstacle, :slow_down) {
+  match each(
+    Change.log_earlier_session, :delete_session, :raise_horizon, :add_obstacle, :slow_down,
+  ) {
     :log_earlier_session => {
       late = sweep("2027-03-01 04:00", patches.all.filter(it => order.has(it.name())))
       tab.store_file("sessions/{late.id}", json.encode(late).bytes)

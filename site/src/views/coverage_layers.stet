@@ -53,6 +53,8 @@ pub view Legend() {
     <li><i class="hazy"></i>"last look was hazy"</li>
     <li><i class="emerging"></i>"out of the twilight"</li>
     <li><i class="horizon"></i>"your horizon at {site_clock.text(outlook.shown_time)}"</li>
-    if not observer.place.obstacles.is_empty() { <li><i class="behind"></i>"behind an obstacle"</li> }
+    if not observer.place.obstacles.is_empty() {
+      <li><i class="behind"></i>"behind an obstacle"</li>
+    }
   </ul>
 }

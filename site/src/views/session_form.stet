@@ -130,7 +130,8 @@ view Verdict(session: Session) {
     }
     if @out_of_sight > 0 {
       <p class="warning">
-        "At that time, {words.patch_count(@out_of_sight)} lay mostly below the horizon here."
+        "At that time, {words.patch_count(@out_of_sight)} lay mostly below the horizon "
+        if observer.place.obstacles.is_empty() { "here." } else { "or behind an obstacle here." }
       </p>
     }
   </div>

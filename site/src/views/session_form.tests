@@ -1,9 +1,10 @@
 import test_tabs { css, open_tab, wait }
-import ../rules/fixtures { sweep }
+import ../rules/fixtures { ridge, sweep }
 import ../rules/plan { Pace }
 import ../rules/settings { Settings, usual }
 import ../steps {
-  are_drawn, drag, fill_session, mark_by_keys, open_notebook, spot, store_settings, totals,
+  are_drawn, count_up_at_dawn, drag, fill_session, mark_by_keys, open_notebook, settings_with, spot,
+  store_settings, totals,
 }
 
 with test_tabs
@@ -159,4 +160,26 @@ test "at any pace, the form opens after dawn on the times that the order took" {
   tab.click("Log a session")
   expect ["Date it began", "From", "To"].map(field => tab.value(field))
     == ["2027-03-02", first_turn, "05:25"]
+}
+
+test "a patch that stayed behind the ridge is warned of, but is logged like any other" {
+  set_time_limit(2m)
+
+  tab = open_notebook([])
+  for at in [spot(22, 40), spot(20, 30)] { drag(tab, at, at) }
+  fill_session(tab, "2027-03-01", "04:00", "05:00", "11.5")
+  expect tab.count(css(".verdict .warning")) == 0
+  store_settings(tab, settings_with([ridge]))
+  expect tab.texts(css(".verdict .warning"))
+    == ["At that time, 1 patch lay mostly below the horizon or behind an obstacle here."]
+  tab.click("Save session")
+  logged = (tab.texts(css("tbody tr")), totals(tab))
+  expect tab.texts(css("tbody .badge")) == ["Deep"] and totals(tab)[0] == "1 h 00 min"
+  expect are_drawn(tab, "age-fresh", ["22h +40°", "20h +30°"])
+
+  tab.click(css("#site"))
+  tab.click("Remove obstacle 1")
+  tab.click("Save settings")
+  expect count_up_at_dawn(tab) == 174 and (tab.texts(css("tbody tr")), totals(tab)) == logged
+  expect are_drawn(tab, "age-fresh", ["22h +40°", "20h +30°"])
 }

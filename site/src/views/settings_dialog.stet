@@ -19,7 +19,8 @@ pub view SettingsDialog(on.close) {
 
   fn save() {
     if not @is_zone_known { return Window.focus("zone") }
-    @typed.place.obstacles = obstacles.from_entries(@entries) else return obstacle_fields.focus_mistake(@entries)
+    @typed.place.obstacles =
+      obstacles.from_entries(@entries) else return obstacle_fields.focus_mistake(@entries)
     if @typed.site_name.is_blank() { @typed.site_name = "My site" }
     if observer.choose(@typed, @seen) { on.close() }
   }

@@ -6,7 +6,12 @@ import ../rules/observatory { Horizon }
 import ../rules/obstacles { Obstacle }
 
 pub view Skyline(horizon: Horizon, standing: [Obstacle]) {
-  <svg id="skyline" viewBox="-24 0 {width + 35.0} {ground + 29.0}" role="img" aria-label="Your skyline">
+  <svg
+    id="skyline"
+    viewBox="-24 0 {width + 35.0} {ground + 29.0}"
+    role="img"
+    aria-label="Your skyline"
+  >
     <rect class="sky" width={width} height={ground}/>
     for altitude in [30, 60, 90] {
       <path class="rule" d="M0 {y_of(altitude)}H{width}"/>
@@ -24,7 +29,9 @@ pub view Skyline(horizon: Horizon, standing: [Obstacle]) {
       <text class="name" x={label.at.x} y={label.at.y}>{label.text}</text>
     }
     for bearing in 0..=360 by 45 {
-      <text class="compass" x={bearing} y={ground + 13.0}>{Compass.nearest(F64(bearing)).label}</text>
+      <text class="compass" x={bearing} y={ground + 13.0}>
+        {Compass.nearest(F64(bearing)).label}
+      </text>
       <text x={bearing} y={ground + 26.0}>{bearing}</text>
     }
   </svg>
