@@ -1,7 +1,7 @@
 .review { width: 64rem; max-width: calc(100vw - 1.5rem) }
 .review :global(table) { table-layout: fixed }
 .review :global(td) { padding-block: 0.6rem; vertical-align: top }
-.review :global(td.choice) { grid-column: 1 / -1 }
+.review :global(td.choice) { flex-basis: 100% }
 [tabindex] { outline: none }
 
 .version { display: grid; gap: 0.15rem; overflow-wrap: anywhere }

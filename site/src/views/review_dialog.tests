@@ -132,3 +132,17 @@ test "the list fits a phone, and the red light tints it" {
   expect not tab.overflows_horizontally(css("html, dialog, dialog div"))
   expect tab.count(css("body:has(#red-light[aria-pressed='true']) dialog .version")) == 2
 }
+
+test "on any phone, the two versions share the width, and the buttons are underneath" {
+  set_time_limit(2m)
+
+  tab = open_notebook([deep()])
+  restore_sessions(tab, [hazy()])
+  for width in [360, 390, 430, 667] {
+    tab.resize(width, 740)
+    (row, button) = (tab.bounding_box(css("dialog tbody tr")), tab.bounding_box("Keep mine"))
+    versions = tab.bounding_boxes(css(".version"))
+    expect versions.size == 2
+    expect versions.all(it => it.width > 0.45 * row.width and it.y + it.height <= button.y)
+  }
+}
