@@ -101,8 +101,12 @@ fn Observatory.piece(self, middle: Position, scale: F64, time: Minute) -> Piece 
 // A mast can pass between any few points of a patch. So a piece is quartered until its middle is at
 // the obstacle, or too far off for any of the piece to be. That takes five rounds at most.
 fn Observatory.meets(self, obstacle: Obstacle, piece: Piece, time: Minute) -> Bool {
+  reach = piece.scale * patches.radius + least_clearance
+
+  // Most pieces are far above most obstacles, which is much quicker to tell.
+  if piece.direction.altitude - F64(obstacle.height) > reach { return false }
   distance = obstacle.distance_to(piece.direction)
-  if distance > piece.scale * patches.radius + least_clearance { return false }
+  if distance > reach { return false }
   if distance <= sure_clearance { return true }
 
   east = piece.scale * degrees_per_hour / 4.0

@@ -29,9 +29,12 @@ pub fn Obstacle.hides(self, direction: Direction) -> Bool {
 
 // The angle on the sky to its nearest point, from a direction that's above the ground.
 pub fn Obstacle.distance_to(self, direction: Direction) -> F64 {
+  aside = @degrees_aside(direction.azimuth)
+  if aside == 0.0 { return max(direction.altitude - F64(@height), 0.0) }
+
   // These are the direction's parts in the upright plane through that point.
   up = sky.sin(direction.altitude)
-  along = sky.cos(direction.altitude) * sky.cos(@degrees_aside(direction.azimuth))
+  along = sky.cos(direction.altitude) * sky.cos(aside)
   nearest = min(up.atan2(along).to_degrees(), F64(@height))
   sky.arccos(up * sky.sin(nearest) + along * sky.cos(nearest))
 }

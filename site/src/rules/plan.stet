@@ -1,7 +1,7 @@
 // The order in which to sweep on one morning.
 import json { Json }
 import ./coverage { Coverage }
-import ./mornings { Morning }
+import ./mornings { Emergence, Morning }
 import ./observatory { Observatory }
 import ./patches { Patch }
 import ./priority
@@ -25,8 +25,8 @@ pub data Stop is Json { patch: Patch, span: Span }
 pub data History { coverage: Coverage, emerging: List<Patch> }
 
 // The morning's own sessions are left out, so that logging one doesn't reshuffle its plan.
-pub fn History.before(morning: Morning, log: [Session], place: Observatory, pace: Pace) -> History {
-  out = mornings.emergences(place, morning, pace.minutes_each).filter(it => it.is_out())
+pub fn History.before(morning: Morning, log: [Session], emergences: [Emergence]) -> History {
+  out = emergences.filter(it => it.is_out())
   History { coverage: Coverage(log, morning.midnight), emerging: out.map(it => it.patch) }
 }
 

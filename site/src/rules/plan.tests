@@ -12,7 +12,8 @@ fn plan_for(
   pace: Pace = usual_pace,
 ) -> List<Stop> {
   morning = Morning(place, japan("{date} 00:00"))
-  suggest(place, morning, pace, History.before(morning, log, place, pace))
+  emergences = mornings.emergences(place, morning, pace.minutes_each)
+  suggest(place, morning, pace, History.before(morning, log, emergences))
 }
 
 fn patches_for(date: Str, log: [Session]) -> List<Patch> {
@@ -144,7 +145,12 @@ test "no stop is behind the skyline, and no turn is empty that has a patch 1° c
   wall = Obstacle { ..house, from: Int(gap) + 30, to: Int(gap) }
   (place, pace) = (kochi_with([wall, other]), Pace { patch_count: 4, minutes_each: 2 })
   morning = Morning(place, Int(day) * 1440)
-  stops = suggest(place, morning, pace, History.before(morning, [], place, pace))
+  stops = suggest(
+    place,
+    morning,
+    pace,
+    History.before(morning, [], mornings.emergences(place, morning, 2)),
+  )
   for turns_left in 1..=4 {
     start = morning.end() - 2 * turns_left
     turn = Span { start, end: start + 2 }

@@ -32,7 +32,7 @@ live last_turn = Span {
 
 pub live in_reach = patches.all.filter(it => plan.is_observable(observer.place, it, @last_turn))
 
-pub live stops = plan_for(@morning)
+pub live stops = plan_for(@morning, History.before(@morning, notebook.shown, @emergences))
 
 // Unless a stop is picked, the page follows the clock, and otherwise shows the sky nearest dawn.
 pub live shown_stop: Stop? = @stops.first_where(stop => @picked == stop)
@@ -55,7 +55,7 @@ task note_the_order {
 
 pub fn suggested_during(span: Span) -> List<Patch> { suggested.patches_during(@told.value, span) }
 
-fn plan_for(chosen: Morning) -> List<Stop> {
+fn plan_for(chosen: Morning, history: History) -> List<Stop> {
   // The skyline and the Sun's depth that each stop keeps to are the ones in the settings.
   spec own = observer.chosen.place
   claim every stop in result {
@@ -67,12 +67,9 @@ fn plan_for(chosen: Morning) -> List<Stop> {
   }
 
   // All else that's proved of `suggest` holds for the settings too, so no turn is wasted.
-  claim any history: History {
-    result == plan.suggest(own, chosen, observer.chosen.pace, history)
-  }
+  claim result == plan.suggest(own, chosen, observer.chosen.pace, history)
 
-  (place, pace) = (observer.place, observer.chosen.pace)
-  plan.suggest(place, chosen, pace, History.before(chosen, notebook.shown, place, pace))
+  plan.suggest(observer.place, chosen, observer.chosen.pace, history)
 }
 
 pub fn show(stop: Stop) { @picked = stop }

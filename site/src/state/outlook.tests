@@ -159,3 +159,18 @@ test "a house leaves seven patches, and closing the gap leaves none, but doesn't
   ]
   expect tab.has_text(css(".conditions"), "Dark until 05:25.")
 }
+
+test "a morning can be stepped to with 36 obstacles and 24 turns" {
+  set_time_limit(2m)
+
+  trees =
+    List.filled_by(36, i => Obstacle { name: "Tree", from: 10 * i, to: 10 * i + 6, height: 8 + i })
+  tab = open_notebook([])
+  store_settings(tab, Settings {
+    ..settings_with(trees),
+    pace: Pace { patch_count: 24, minutes_each: 10 },
+  })
+
+  tab.click("Morning after")
+  expect tab.texts(css(".morning h2")) == ["Wednesday, Mar 3"] and tab.count(css(".plan li")) == 24
+}
