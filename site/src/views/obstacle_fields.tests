@@ -13,7 +13,7 @@ fn saved_obstacles(tab: BrowserTab) -> List<Obstacle>? {
 
 fn add(tab: BrowserTab, typed: [Str]) {
   tab.click("Add an obstacle")
-  fill_obstacle(tab, tab.count(css(".obstacle")), typed)
+  fill_obstacle(tab, tab.count(css("dialog .obstacle")), typed)
 }
 
 test "an obstacle counts once it's saved, and outlasts a reload and a move, but not Cancel" {
@@ -27,7 +27,7 @@ test "an obstacle counts once it's saved, and outlasts a reload and a move, but 
   expect count_up_at_dawn(tab) == 174 and saved_obstacles(tab) is none
 
   tab.click(css("#site"))
-  expect tab.count(css(".obstacle")) == 0
+  expect tab.count(css("dialog .obstacle")) == 0
   add(tab, ["Ridge", "20", "80", "20"])
   tab.click("Save settings")
   tab.reload()
