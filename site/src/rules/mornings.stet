@@ -65,55 +65,10 @@ pub fn Emergence.is_out(self) -> Bool { @in_days <= 0 }
 
 // The patches that have lately come within reach in the east, or soon will, from the earliest to
 // the latest. The last turn begins `minutes_needed` before dawn.
+//
+// A patch may come and go, both within a turn and from one week to the next. So it has to be clear
+// for the whole last turn, and only the first time on its way up counts.
 pub fn emergences(place: Observatory, morning: Morning, minutes_needed: Int) -> List<Emergence> {
-  found = if place.obstacles.is_empty() {
-    over_the_horizon(place, morning, minutes_needed)
-  } else {
-    past_the_obstacles(place, morning, minutes_needed)
-  }
-
-  found.sorted_by(emerged => emerged.in_days)
-}
-
-// Over a level horizon, a patch is within reach once it's up as the last turn begins.
-fn over_the_horizon(place: Observatory, morning: Morning, minutes_needed: Int) -> List<Emergence> {
-  last_chances = List.filled_by(2 * emerging_days + 1, index => {
-    morning.plus_days(place, index - emerging_days).dawn.map(dawn => dawn - minutes_needed)
-  })
-
-  patches.all.filter_map(patch => emergence(place, patch, last_chances))
-}
-
-// `last_chances` has a time for each morning, with this morning's in the middle.
-fn emergence(place: Observatory, patch: Patch, last_chances: [Minute?]) -> Emergence? {
-  counts = List.filled_by(2 * emerging_days, index => index + 1 - emerging_days)
-  arrivals = counts.filter(in_days => {
-    index = in_days + emerging_days
-    rises_into_reach(place, patch, last_chances[index - 1], last_chances[index])
-  })
-
-  Emergence { patch, in_days: try (arrivals.last_where(it => it <= 0) else arrivals.first()) }
-}
-
-// When dawn comes much earlier each day, it uncovers sky in the west, which is hardly new.
-fn rises_into_reach(
-  place: Observatory,
-  patch: Patch,
-  day_before: Minute?,
-  last_chance: Minute?,
-) -> Bool {
-  time = last_chance else return false
-  if not place.is_rising(patch, time) or not place.is_up(patch, time) { return false }
-  not (day_before is some(earlier) and place.is_up(patch, earlier))
-}
-
-// Among obstacles a patch may come and go, both within a turn and from one week to the next. So it
-// has to be clear for the whole last turn, and only the first time on its way up counts.
-fn past_the_obstacles(
-  place: Observatory,
-  morning: Morning,
-  minutes_needed: Int,
-) -> List<Emergence> {
   today = days_per_year + emerging_days
   turns = List.filled_by(today + emerging_days + 1, index => {
     other = morning.plus_days(place, index - today)
@@ -125,13 +80,15 @@ fn past_the_obstacles(
   })
 
   oldest = today + 1 - emerging_days
-  patches.all.filter_map(patch => {
+  found = patches.all.filter_map(patch => {
     first = oldest + try turns[oldest..].find_where(
       turn => place.is_rising(patch, turn.start) and turn.has_in_view(place, patch)
     )
     if was_in_view(place, patch, turns[..first]) { return none }
     Emergence { patch, in_days: first - today }
   })
+
+  found.sorted_by(emerged => emerged.in_days)
 }
 
 data LastTurn { start: Minute, end: Minute, has_dawn: Bool }

@@ -73,13 +73,23 @@ test "between the polar circles, midnight is when the Sun is lowest, and dawn is
   }
 }
 
-// From Hamamatsu, all of a patch at −50° clears the horizon for only a few minutes.
-test "a patch that just skims the southern horizon is still new a week after it emerged" {
+// All of a patch at −50° clears the horizon for 3 minutes from Hamamatsu, and for 14 from a little
+// further south. There it's up for the last turn of 10 April, and of no other morning.
+test "a patch that skims the southern horizon needs a whole turn, and is still new a week later" {
   hamamatsu = Observatory { ..kochi, latitude: 34.71, longitude: 137.73 }
-  for (date, in_days) in [("2027-04-12", 0), ("2027-04-19", -7)] {
-    found = emergences(hamamatsu, Morning(hamamatsu, japan("{date} 00:00")), 10)
-    expect found.has(Emergence { patch: patches.at(17, 4), in_days })
-  }
+  further_south = Observatory { ..kochi, latitude: 34.6 }
+  skimmer = patches.at(17, 4)
+  for date in ["04-12", "04-19"] { expect days_to_emerge(skimmer, hamamatsu, date) is none }
+  expect days_to_emerge(skimmer, further_south, "04-10") == 0
+  expect days_to_emerge(skimmer, further_south, "04-17") == -7
+}
+
+test "an obstacle that's lower than the horizon changes neither list" {
+  (latitude, date) = each((34.71, "2027-04-12"), (58.0, "2027-08-20"))
+  level = Observatory { ..kochi, latitude }
+  fenced = Observatory { ..level, obstacles: [Obstacle { ..ridge, height: 1 }] }
+  morning = Morning(level, japan("{date} 00:00"))
+  expect emergences(level, morning, 10) == emergences(fenced, morning, 10)
 }
 
 test "every patch that rises into reach is announced, and is then out for 14 mornings" {
@@ -148,7 +158,7 @@ fn first_mornings(place: Observatory, patch: Patch, days: [Morning], minutes: In
   found
 }
 
-test "among obstacles, the lists are those that come of following each patch through the year" {
+test "with or without obstacles, the lists come of following each patch through the year" {
   set_time_limit(3m)
 
   (latitude, minutes) = each((33.56, 10), (34.71, 4), (-31.3, 3), (0.0, 2), (50.0, 2), (58.0, 2))
@@ -157,7 +167,7 @@ test "among obstacles, the lists are those that come of following each patch thr
     Obstacle { name: "Block", from: 60, to: 110, height: 70 },
     Obstacle { name: "Mast", from: 170, to: 171, height: 50 },
   ]
-  place = Observatory { ..kochi_with(obstacles), latitude }
+  place = Observatory { ..each(kochi_with(obstacles), kochi), latitude }
   start = Morning(place, japan("2026-01-01 00:00"))
   days = List.filled_by(760, day => start.plus_days(place, day))
   firsts = patches.all.map(patch => (patch, first_mornings(place, patch, days, minutes)))
