@@ -19,6 +19,19 @@ pub fn Pace.span_on(self, morning: Morning) -> Span {
   Span { start: morning.end() - turns * @minutes_each, end: morning.end() }
 }
 
+// Every turn of the morning, from the first to the last, whether or not a patch is found for it.
+pub fn Pace.turns_on(self, morning: Morning) -> List<Span> {
+  var turns = List<Span>(), end = morning.end()
+  for _ in 0..@patch_count {
+    turn = Span { start: end - @minutes_each, end }
+    if turn.start < morning.midnight { break }
+    turns.insert(0, turn)
+    end = turn.start
+  }
+
+  turns
+}
+
 pub data Stop is Json { patch: Patch, span: Span }
 
 // What's known of the sky so far, which decides what's worth a look.
