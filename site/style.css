@@ -42,6 +42,9 @@ h1, h2 { font-family: var(--font-heading) }
 .pair input { width: 100% }
 .pair > small { grid-column: 1 / -1 }
 
+/* All 432 patches would otherwise take the window's whole height. */
+.patch-choices > * { max-height: 15rem }
+
 /* Dialogs and popovers are drawn above the page, where its filter doesn't reach them. */
 body:has(#red-light[aria-pressed="true"]) { background: black }
 body:has(#red-light[aria-pressed="true"]) :is(.page, dialog, [popover]) { filter: url(#only-red) }

@@ -45,6 +45,17 @@ pub fn declination_text(degrees: Int) -> Text {
   if degrees < 0 { "−{-degrees}°" } else if degrees > 0 { "+{degrees}°" } else { "0°" }
 }
 
+// The patches whose names begin this way, as far as a keyboard can spell them. So "17 -2" finds
+// 17h −20°. The hour has to be whole.
+pub fn matching(typed: Str) -> List<Patch> {
+  var plain = typed.lower_ascii().replace("−", "-").replace("-", " -")
+  for mark in ["h", "°", "+"] { plain = plain.replace(mark, " ") }
+  words = plain.words().list()
+  hour = words.first() else return all
+  declination = words[1..].join("")
+  all.filter(it => hour.to_int() == it.hour and "{it.south_edge()}".starts_with(declination))
+}
+
 // Patches shrink toward the poles, so counting them would overstate how much sky they cover.
 pub fn Patch.share_of_sky(self) -> F64 {
   (sky.sin(@point(0.0, 1.0).dec) - sky.sin(@point(0.0, 0.0).dec)) / 2.0 / F64(hour_count)

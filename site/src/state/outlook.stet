@@ -4,6 +4,7 @@ import ../rules/coverage { Coverage }
 import ../rules/mornings { Morning }
 import ../rules/patches { Patch }
 import ../rules/plan { History, Stop }
+import ../rules/recheck { Recheck }
 import ../rules/spans { Minute, Span }
 import ../rules/suggested
 import ./notebook
@@ -32,7 +33,16 @@ live last_turn = Span {
 
 pub live in_reach = patches.all.filter(it => plan.is_observable(observer.place, it, @last_turn))
 
-pub live stops = plan_for(@morning, History.before(@morning, notebook.shown, @emergences))
+live usual_stops = plan_for(@morning, History.before(@morning, notebook.shown, @emergences))
+
+live saved_recheck = storage.slot<Recheck?>("recheck", none)
+pub live recheck: Recheck? = if_current(@saved_recheck.value)
+
+pub live stops: List<Stop> = if @recheck is some(chosen) {
+  order_with(chosen) catch _ { @usual_stops }
+} else {
+  @usual_stops
+}
 
 // Unless a stop is picked, the page follows the clock, and otherwise shows the sky nearest dawn.
 pub live shown_stop: Stop? = @stops.first_where(stop => @picked == stop)
@@ -72,8 +82,31 @@ fn plan_for(chosen: Morning, history: History) -> List<Stop> {
   plan.suggest(observer.place, chosen, observer.chosen.pace, history)
 }
 
+fn order_with(chosen: Recheck) -> List<Stop> {
+  chosen.fit(@usual_stops, observer.chosen.pace.turns_on(@morning), observer.place)
+}
+
+fn if_current(chosen: Recheck?) -> Recheck? {
+  if @days_ahead == 0 and (try chosen).is_for(@morning) { chosen } else { none }
+}
+
+pub fn choose_recheck(patch: Patch) {
+  site_clock.catch_up()
+  @saved_recheck.set(Recheck { patch, chosen_at: site_clock.now, midnight: @morning.midnight })
+}
+
+pub fn clear_recheck() { @saved_recheck.set(none) }
+
+pub fn is_recheck(stop: Stop) -> Bool {
+  @recheck is some(chosen) and stop.patch == chosen.patch and stop.span.start > chosen.chosen_at
+}
+
 pub fn show(stop: Stop) { @picked = stop }
 
-pub fn is_done(stop: Stop) -> Bool { @swept.is_swept_after(stop.patch, @morning.midnight) }
+pub fn is_done(stop: Stop) -> Bool {
+  // The sweep that found the smudge may be this morning's, and it isn't the second look.
+  asked_at = if is_recheck(stop) { @recheck?.chosen_at } else { none }
+  @swept.is_swept_after(stop.patch, max(asked_at else @morning.midnight, @morning.midnight))
+}
 
 pub fn look_ahead(days: Int) { @days_ahead = max(days, 0) }

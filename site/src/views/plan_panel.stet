@@ -4,6 +4,7 @@ import ../state/observer
 import ../state/outlook
 import ../state/site_clock
 import ./outdoors { Outdoors }
+import ./recheck_field { RecheckField }
 import ./words
 
 pub view PlanPanel() {
@@ -26,6 +27,7 @@ pub view PlanPanel() {
         <li><StopButton number={index + 1} stop={stop}/></li>
       }
     </ol>
+    if outlook.days_ahead == 0 { <RecheckField/> }
   </section>
 }
 
@@ -37,6 +39,7 @@ view StopButton(number: Int, stop: Stop) {
     <span class="when">{site_clock.text(stop.span.start)}</span>
     <strong>{stop.patch.name()}</strong>
     <small>
+      if outlook.is_recheck(stop) { <b class="badge primary">"Recheck"</b> " " }
       if outlook.emerging.has(stop.patch) and not outlook.is_done(stop) {
         <span class="new">"Out of the twilight"</span>
       } else {

@@ -1,0 +1,42 @@
+// Where a patch is chosen for a second look before the next dawn.
+import widgets/combobox { Combobox }
+import ../rules/patches { Patch }
+import ../state/outlook
+import ./words
+
+pub view RecheckField() {
+  var typed = ""
+
+  fn choose(patch: Patch) {
+    @typed = ""
+    outlook.choose_recheck(patch)
+  }
+
+  <div class="recheck" tabindex="-1">
+    <label for="recheck">"Patch to recheck"</label>
+    <Combobox
+      id="recheck"
+      placeholder="Pick one, or type 16h +20"
+      popup_label="Patches"
+      popup_class="patch-choices"
+      mode={:auto_highlight}
+      text={@typed}
+      options={patches.matching(@typed)}
+      on.input={@typed = value}
+      on.pick={choose(value)}
+    >
+      view row(patch) { {patch.name()} }
+    </Combobox>
+    if outlook.recheck is some(chosen) {
+      <p class="row chosen">
+        <span>
+          <strong>{chosen.patch.name()}</strong>
+          ", {words.landmark(chosen.patch)}"
+        </span>
+        <button class="small end" aria-label="Clear the recheck" on.click={outlook.clear_recheck()}>
+          "Clear"
+        </button>
+      </p>
+    }
+  </div>
+}

@@ -1,0 +1,168 @@
+import test_tabs { BrowserTab, css, open_tab, role, wait }
+import ../rules/fixtures { sweep }
+import ../rules/patches
+import ../steps { are_drawn, fill_session, open_notebook, totals }
+
+with test_tabs
+
+const usual_order: List<Text> = [
+  "03:55 19h +30°", "04:05 18h +10°", "04:15 18h −10°", "04:25 18h 0°", "04:35 19h +20°",
+  "04:45 19h +10°", "04:55 19h 0°", "05:05 19h −20°", "05:15 20h 0°",
+]
+
+fn choose(tab: BrowserTab, name: Str) {
+  tab.type("Patch to recheck", name)
+  tab.click(role(:option, name))
+}
+
+// Each stop's time and patch, and then "Recheck" if it says so.
+fn order(tab: BrowserTab) -> List<Text> {
+  (times, names) = (tab.texts(css(".plan .when")), tab.texts(css(".plan li strong")))
+  notes = tab.texts(css(".plan li small"))
+  List.filled_by(times.size, i => {
+    "{times[i]} {names[i]}{if notes[i].starts_with("Recheck") { " Recheck" } else { "" }}"
+  })
+}
+
+fn usual_but(changed: [Str]) -> List<Text> {
+  usual_order.map(stop => "{changed.first_where(it => it[..5] == stop[..5]) else stop}")
+}
+
+test "with nothing chosen, the order is the usual one" {
+  tab = open_notebook([])
+  expect order(tab) == usual_order
+  expect tab.texts(css("#emerged li")).has("20h 0° near Altair Since Feb 22")
+}
+
+test "a patch that was swept yesterday takes the first turn, and changes nothing in the log" {
+  tab = open_notebook([sweep("2027-03-01 04:00", [patches.at(16, 11)])])
+  before = (totals(tab), tab.texts(css("tbody tr")), tab.texts(css("#unseen li")))
+  expect before.0[..2] == ["1 h 00 min", "1"]
+  choose(tab, "16h +20°")
+  expect order(tab) == usual_but(["03:55 16h +20° Recheck"])
+  expect tab.texts(css(".plan ol li"))[0] == "1 03:55 16h +20° Recheck Unseen for 1 day"
+  expect (totals(tab), tab.texts(css("tbody tr")), tab.texts(css("#unseen li"))) == before
+
+  tab.click("Clear the recheck")
+  expect order(tab) == usual_order
+  expect (totals(tab), tab.texts(css("tbody tr")), tab.texts(css("#unseen li"))) == before
+  tab.reload()
+  expect order(tab) == usual_order
+}
+
+test "a patch that has a later turn trades places" {
+  tab = open_notebook([])
+  choose(tab, "19h +10°")
+  expect order(tab) == usual_but(["03:55 19h +10° Recheck", "04:45 19h +30°"])
+}
+
+test "another patch replaces it, even one in the Moon's glare" {
+  tab = open_notebook([])
+  choose(tab, "16h +20°")
+  choose(tab, "17h −20°")
+  expect order(tab) == usual_but(["03:55 17h −20° Recheck"])
+}
+
+test "the choice outlasts a reload, and no later morning has it" {
+  set_time_limit(2m)
+
+  tab = open_notebook([])
+  choose(tab, "16h +20°")
+  tab.reload()
+  expect order(tab) == usual_but(["03:55 16h +20° Recheck"])
+  tab.click("Morning after")
+  ahead = order(tab)
+  expect ahead[0] == "03:54 19h +30°" and not tab.screen().contains("Recheck")
+  expect not tab.is_visible("Patch to recheck")
+  tab.click("Morning before")
+  expect order(tab)[0] == "03:55 16h +20° Recheck" and tab.is_visible("Patch to recheck")
+
+  tab.close()
+  wait(12h)
+  later = open_tab("/")
+  expect order(later) == ahead and not later.is_visible("Clear the recheck")
+}
+
+test "chosen during the morning, it takes the next turn, keeps it, and is marked as suggested" {
+  set_time_limit(2m)
+
+  tab = open_notebook([])
+  wait(10h + 30m)
+  choose(tab, "16h +20°")
+  expect order(tab) == usual_but(["04:35 16h +20° Recheck"])
+  wait(20m)
+  tab.reload()
+  expect order(tab) == usual_but(["04:35 16h +20° Recheck"])
+  tab.click("Log a session")
+  fill_session(tab, "2027-03-02", "04:25", "04:45", "12")
+  tab.click("mark what was suggested")
+  expect are_drawn(tab, "marked", ["18h 0°", "16h +20°"])
+}
+
+// A separate program puts its middle 61.9° up.
+test "its stop is drawn on the chart and in the view from the site" {
+  tab = open_notebook([])
+  choose(tab, "16h +20°")
+  tab.click(css(".plan li:first-child button"))
+  expect tab.attribute(css("#chart .marker.shown"), "transform") == "translate(540 182)"
+  expect tab.texts(css("#outdoors .marker.shown")) == ["1"]
+  expect tab.texts(css(".plan figcaption"))[0].starts_with("At 03:55, look 62° up in the east")
+}
+
+type Hand = mouse | finger | keys
+
+test "it can be chosen with a mouse, a finger or the keys, and starts no session" {
+  tab = open_notebook([])
+  (field, option) = (css("#recheck"), role(:option, "16h +20°"))
+  match each(Hand.mouse, :finger, :keys) {
+    :mouse => {
+      tab.click(field)
+      tab.click(option)
+    }
+    :finger => {
+      tab.resize(360, 740)
+      tab.tap(field)
+      tab.tap(option)
+      expect not tab.overflows_horizontally(css("html"))
+    }
+    :keys => {
+      tab.type(field, "16 ")
+      for _ in 0..11 { tab.press("down") }
+      tab.press("enter")
+    }
+  }
+
+  expect order(tab) == usual_but(["03:55 16h +20° Recheck"])
+  expect are_drawn(tab, "marked", []) and tab.stored(:unsent, "form") is none
+}
+
+test "it leaves the sample in place" {
+  tab = open_tab("/")
+  before = totals(tab)
+  choose(tab, "16h +20°")
+  expect order(tab)[0] == "03:55 16h +20° Recheck" and totals(tab) == before
+}
+
+test "a backup is the same with a recheck as without" {
+  tab = open_notebook([sweep("2027-03-01 04:00", [patches.at(16, 11)])])
+  tab.click("Back up")
+  choose(tab, "16h +20°")
+  tab.click("Back up")
+  expect tab.downloads()[1].body == tab.downloads()[0].body
+}
+
+test "only a sweep since it was chosen ticks it off" {
+  set_time_limit(2m)
+
+  open_notebook([sweep("2027-03-02 02:00", [patches.at(16, 11)])]).close()
+  wait(9h + 30m)
+  tab = open_tab("/")
+  choose(tab, "16h +20°")
+  expect order(tab)[0] == "03:55 16h +20° Recheck" and tab.count(css(".plan .order svg")) == 0
+  wait(36m)
+  tab.click("Log a session")
+  fill_session(tab, "2027-03-02", "03:55", "04:05", "12")
+  tab.click("mark what was suggested")
+  tab.click("Save session")
+  expect order(tab)[0] == "03:55 16h +20° Recheck" and tab.count(css(".plan .order svg")) == 1
+}
