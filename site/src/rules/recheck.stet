@@ -10,7 +10,8 @@ import ./spans { Minute, Span, minutes_per_day }
 // `midnight` names the morning that it's for.
 pub data Recheck is Json { patch: Patch, chosen_at: Minute, midnight: Minute }
 
-pub type Refusal = no_turn_left | has_begun
+// The last two differ only while another recheck has moved the patch, or has taken its turn.
+pub type Refusal = no_turn_left | turn_has_begun | usual_turn_has_begun
 
 // Midnight moves with the site, so it's for the morning whose midnight is nearest.
 pub fn Recheck.is_for(self, morning: Morning) -> Bool {
@@ -24,7 +25,7 @@ pub fn Recheck.has_begun_in(self, order: [Stop]) -> Bool {
 
 // The order with the patch in it. `turns` are all of the morning's, including any that are empty.
 pub fn Recheck.fit(self, usual: [Stop], turns: [Span], place: Observatory) -> List<Stop> {
-  if @has_begun_in(usual) { fail Refusal.has_begun }
+  if @has_begun_in(usual) { fail Refusal.usual_turn_has_begun }
   own = usual.first_where(stop => stop.patch == @patch)?.span
   taken =
     turns.first_where(turn => @can_take(turn, own, usual, place)) else fail Refusal.no_turn_left

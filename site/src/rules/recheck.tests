@@ -40,7 +40,10 @@ test "a turn has begun from its first minute" {
 
   fifth = night.usual[4].patch
   expect night.changes(fifth, chosen_at: japan("2027-03-02 04:34")).is_empty()
-  expect night.changes(fifth, chosen_at: japan("2027-03-02 04:35")) fails Refusal.has_begun
+  expect night.changes(
+    fifth,
+    chosen_at: japan("2027-03-02 04:35"),
+  ) fails Refusal.usual_turn_has_begun
 }
 
 // A separate program puts the lowest corner of 21h +20° at 4.3° at 04:55, and at 6.3° at 05:05.
@@ -86,7 +89,7 @@ test "a recheck stays with its morning when the site moves, and is for no other"
 // Tries the patch in each turn, and keeps the first order in which every stop can be swept.
 fn Night.model(self, patch: Patch, chosen_at: Minute) -> List<Stop> {
   for stop in @usual {
-    if stop.patch == patch and stop.span.start <= chosen_at { fail Refusal.has_begun }
+    if stop.patch == patch and stop.span.start <= chosen_at { fail Refusal.usual_turn_has_begun }
   }
 
   for turn in @turns.filter(it => it.start > chosen_at) {

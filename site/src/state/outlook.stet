@@ -4,7 +4,7 @@ import ../rules/coverage { Coverage }
 import ../rules/mornings { Morning }
 import ../rules/patches { Patch }
 import ../rules/plan { History, Stop }
-import ../rules/recheck { Recheck }
+import ../rules/recheck { Recheck, Refusal }
 import ../rules/spans { Minute, Span }
 import ../rules/suggested
 import ./notebook
@@ -13,6 +13,9 @@ import ./site_clock
 
 pub var days_ahead = 0
 var picked: Stop? = none
+
+// The latest choice of a recheck, if it was refused.
+var declined: Recheck? = none
 
 pub live morning = site_clock.next_morning.plus_days(observer.place, @days_ahead)
 
@@ -43,6 +46,9 @@ pub live stops: List<Stop> = if @recheck is some(chosen) {
 } else {
   @usual_stops
 }
+
+// A recheck that was accepted can lose its turn later, if the settings or the log change.
+pub live refusal: (Patch, Refusal)? = refusal_of(if_current(@declined)) else refusal_of(@recheck)
 
 // Unless a stop is picked, the page follows the clock, and otherwise shows the sky nearest dawn.
 pub live shown_stop: Stop? = @stops.first_where(stop => @picked == stop)
@@ -90,12 +96,25 @@ fn if_current(chosen: Recheck?) -> Recheck? {
   if @days_ahead == 0 and (try chosen).is_for(@morning) { chosen } else { none }
 }
 
-pub fn choose_recheck(patch: Patch) {
-  site_clock.catch_up()
-  @saved_recheck.set(Recheck { patch, chosen_at: site_clock.now, midnight: @morning.midnight })
+fn refusal_of(choice: Recheck?) -> (Patch, Refusal)? {
+  chosen = try choice
+  if chosen.has_begun_in(@stops) { return (chosen.patch, :turn_has_begun) }
+  _ = order_with(chosen) catch why { return (chosen.patch, why) }
+  none
 }
 
-pub fn clear_recheck() { @saved_recheck.set(none) }
+// A choice that's refused leaves the order as it was, with any recheck that it had.
+pub fn choose_recheck(patch: Patch) {
+  site_clock.catch_up()
+  chosen = Recheck { patch, chosen_at: site_clock.now, midnight: @morning.midnight }
+  @declined = if refusal_of(chosen) is none { none } else { chosen }
+  if @declined is none { @saved_recheck.set(chosen) }
+}
+
+pub fn clear_recheck() {
+  @declined = none
+  @saved_recheck.set(none)
+}
 
 pub fn is_recheck(stop: Stop) -> Bool {
   @recheck is some(chosen) and stop.patch == chosen.patch and stop.span.start > chosen.chosen_at

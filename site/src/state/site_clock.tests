@@ -55,3 +55,13 @@ test "a backup that's made on waking has today's date"
   tab.click("Back up")
   expect tab.is_visible("Last backed up Mar 2, 2027")
 }
+
+test "a recheck that's chosen on waking takes a turn that is still to come"
+    with test_tabs, WallClock = StoppedClock { minute: japan("2027-03-01 18:00") } {
+  (woke_at, expected) = each(("04:30", "04:35"), ("05:30", "03:54"))
+  tab = open_notebook([])
+  tab.type("Patch to recheck", "16 20")
+  WallClock.minute = japan("2027-03-02 {woke_at}")
+  tab.press("enter")
+  expect tab.texts(css(".plan li:has(.badge) .when")) == [expected]
+}

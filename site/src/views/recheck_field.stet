@@ -1,6 +1,7 @@
 // Where a patch is chosen for a second look before the next dawn.
 import widgets/combobox { Combobox }
 import ../rules/patches { Patch }
+import ../rules/recheck { Refusal }
 import ../state/outlook
 import ./words
 
@@ -27,6 +28,9 @@ pub view RecheckField() {
     >
       view row(patch) { {patch.name()} }
     </Combobox>
+    if outlook.refusal is some((patch, why)) {
+      <p class="warning" role="alert">{explanation(patch.name(), why)}</p>
+    }
     if outlook.recheck is some(chosen) {
       <p class="row chosen">
         <span>
@@ -39,4 +43,14 @@ pub view RecheckField() {
       </p>
     }
   </div>
+}
+
+fn explanation(name: Str, why: Refusal) -> Text {
+  match why {
+    :no_turn_left =>
+      "No turn is left for {name}. It has to be in view for a whole turn before dawn."
+    :turn_has_begun => "{name} can't be rechecked, since its turn has already begun."
+    :usual_turn_has_begun =>
+      "{name} can't be rechecked, since its turn in the usual order has already begun."
+  }
 }

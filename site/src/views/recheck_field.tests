@@ -1,7 +1,8 @@
 import test_tabs { BrowserTab, css, open_tab, role, wait }
-import ../rules/fixtures { sweep }
+import ../rules/fixtures { ridge, sweep }
+import ../rules/obstacles { Obstacle }
 import ../rules/patches
-import ../steps { are_drawn, fill_session, open_notebook, totals }
+import ../steps { are_drawn, fill_session, open_notebook, settings_with, store_settings, totals }
 
 with test_tabs
 
@@ -112,6 +113,8 @@ test "its stop is drawn on the chart and in the view from the site" {
 type Hand = mouse | finger | keys
 
 test "it can be chosen with a mouse, a finger or the keys, and starts no session" {
+  set_time_limit(2m)
+
   tab = open_notebook([])
   (field, option) = (css("#recheck"), role(:option, "16h +20°"))
   match each(Hand.mouse, :finger, :keys) {
@@ -165,4 +168,102 @@ test "only a sweep since it was chosen ticks it off" {
   tab.click("mark what was suggested")
   tab.click("Save session")
   expect order(tab)[0] == "03:55 16h +20° Recheck" and tab.count(css(".plan .order svg")) == 1
+}
+
+fn refusal(tab: BrowserTab) -> List<Text> { tab.texts(css(".recheck [role=alert]")) }
+
+fn no_turn_for(name: Str) -> List<Text> {
+  ["No turn is left for {name}. It has to be in view for a whole turn before dawn."]
+}
+
+test "in the last turn none is left, and the page says so until dawn" {
+  set_time_limit(2m)
+
+  open_notebook([]).close()
+  wait(11h + 20m)
+  tab = open_tab("/")
+  choose(tab, "16h +20°")
+  expect refusal(tab) == no_turn_for("16h +20°") and order(tab) == usual_order
+  wait(5m)
+  expect refusal(tab).is_empty() and not tab.screen().contains("Recheck")
+}
+
+test "a patch whose turn has begun is refused, until another is chosen" {
+  set_time_limit(2m)
+
+  open_notebook([]).close()
+  wait(10h + 30m)
+  tab = open_tab("/")
+  choose(tab, "18h +10°")
+  expect refusal(tab) == ["18h +10° can't be rechecked, since its turn has already begun."]
+  expect order(tab) == usual_order
+  choose(tab, "19h 0°")
+  expect refusal(tab).is_empty()
+  expect order(tab) == usual_but(["04:35 19h 0° Recheck", "04:55 19h +20°"])
+}
+
+test "a refusal leaves the recheck that was there, and none gets a second turn" {
+  set_time_limit(2m)
+
+  evening = open_notebook([])
+  choose(evening, "16h +20°")
+  evening.close()
+  wait(10h + 30m)
+  tab = open_tab("/")
+  for (name, reason) in [
+    ("23h 0°", "No turn is left"),
+    ("16h +20°", "its turn has already begun"),
+    ("19h +30°", "its turn in the usual order has already begun"),
+  ] {
+    choose(tab, name)
+    expect refusal(tab)[0].contains(reason) and order(tab) == usual_but(["03:55 16h +20° Recheck"])
+  }
+
+  tab.click("Clear the recheck")
+  expect refusal(tab).is_empty() and order(tab) == usual_order
+}
+
+test "replacing one whose turn has begun doesn't alter what's marked for that turn" {
+  set_time_limit(2m)
+
+  evening = open_notebook([])
+  choose(evening, "16h +20°")
+  evening.close()
+  wait(10h)
+  tab = open_tab("/")
+  choose(tab, "17h −20°")
+  expect order(tab) == usual_but(["04:05 17h −20° Recheck"])
+  wait(15m)
+  tab.click("Log a session")
+  fill_session(tab, "2027-03-02", "03:55", "04:15", "12")
+  tab.click("mark what was suggested")
+  expect are_drawn(tab, "marked", ["16h +20°", "17h −20°"])
+}
+
+test "an obstacle that's added later takes the recheck out, and the page says so" {
+  tab = open_notebook([])
+  choose(tab, "14h −30°")
+  store_settings(tab, settings_with([Obstacle { ..ridge, from: 150, to: 250, height: 60 }]))
+  expect refusal(tab) == no_turn_for("14h −30°") and not order(tab).any(it => it.contains("14h"))
+  store_settings(tab, settings_with([]))
+  expect refusal(tab).is_empty() and order(tab) == usual_but(["03:55 14h −30° Recheck"])
+}
+
+test "two tabs have one recheck between them" {
+  tabs = [open_notebook([]), open_tab("/")]
+  choose(tabs[0], "16h +20°")
+  choose(tabs[1], "17h −20°")
+  for tab in tabs { expect order(tab) == usual_but(["03:55 17h −20° Recheck"]) }
+  tabs[0].click("Clear the recheck")
+  for tab in tabs { expect order(tab) == usual_order }
+}
+
+test "a damaged recheck leaves the usual order, and another can be chosen" {
+  tab = open_notebook([])
+  tab.store(:local, "recheck", `{"patch":{"hour":24,"band":11}}`)
+  tab.reload()
+  expect order(tab) == usual_order
+  choose(tab, "16h +20°")
+  tab.reload()
+  expect order(tab) == usual_but(["03:55 16h +20° Recheck"])
 }
