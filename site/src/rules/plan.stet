@@ -21,6 +21,22 @@ pub fn Pace.span_on(self, morning: Morning) -> Span {
 
 // Every turn of the morning, from the first to the last, whether or not a patch is found for it.
 pub fn Pace.turns_on(self, morning: Morning) -> List<Span> {
+  claim result.size <= @patch_count
+  claim every turn in result {
+    morning.midnight <= turn.start
+      and turn.end <= morning.end()
+      and turn.end - turn.start == @minutes_each
+  }
+
+  claim every later in 0..result.size {
+    every earlier in 0..later { result[earlier].end <= result[later].start }
+  }
+
+  claim every turn in 0..@patch_count {
+    start = turn_start(morning, self, turn)
+    if morning.midnight <= start { result.has(Span { start, end: start + @minutes_each }) }
+  }
+
   var turns = List<Span>(), end = morning.end()
   for _ in 0..@patch_count {
     turn = Span { start: end - @minutes_each, end }
@@ -73,6 +89,8 @@ pub fn suggest(place: Observatory, morning: Morning, pace: Pace, history: Histor
     }
   }
 
+  claim every stop in result { is_observable(place, stop.patch, stop.span) }
+
   // No part of it is behind an obstacle in any of those minutes.
   claim every stop in result {
     every time in stop.span.start..=stop.span.end {
@@ -103,6 +121,7 @@ pub fn suggest(place: Observatory, morning: Morning, pace: Pace, history: Histor
   // It keeps to the observer's pace.
   claim result.size <= pace.patch_count
   claim every stop in result { stop.span.end - stop.span.start == pace.minutes_each }
+  claim every stop in result { pace.turns_on(morning).has(stop.span) }
 
   // None of the turns that fit between midnight and dawn goes to waste.
   claim every turn in 0..pace.patch_count {

@@ -2,9 +2,9 @@
 import storage
 import ../rules/coverage { Coverage }
 import ../rules/mornings { Morning }
+import ../rules/order { Order, Recheck, Refusal }
 import ../rules/patches { Patch }
 import ../rules/plan { History, Stop }
-import ../rules/recheck { Recheck, Refusal }
 import ../rules/spans { Minute, Span }
 import ../rules/suggested
 import ./notebook
@@ -36,16 +36,18 @@ live last_turn = Span {
 
 pub live in_reach = patches.all.filter(it => plan.is_observable(observer.place, it, @last_turn))
 
-live usual_stops = plan_for(@morning, History.before(@morning, notebook.shown, @emergences))
+live usual = plan_for(@morning, History.before(@morning, notebook.shown, @emergences))
 
 live saved_recheck = storage.slot<Recheck?>("recheck", none)
 pub live recheck: Recheck? = if_current(@saved_recheck.value)
 
-pub live stops: List<Stop> = if @recheck is some(chosen) {
-  order_with(chosen) catch _ { @usual_stops }
+live shown_order: Order = if @recheck is some(chosen) {
+  chosen.fit(@usual) catch _ { @usual }
 } else {
-  @usual_stops
+  @usual
 }
+
+pub live stops: List<Stop> = @shown_order.stops
 
 // A recheck that was accepted can lose its turn later, if the settings or the log change.
 pub live refusal: (Patch, Refusal)? = refusal_of(if_current(@declined)) else refusal_of(@recheck)
@@ -71,10 +73,10 @@ task note_the_order {
 
 pub fn suggested_during(span: Span) -> List<Patch> { suggested.patches_during(@told.value, span) }
 
-fn plan_for(chosen: Morning, history: History) -> List<Stop> {
+fn plan_for(chosen: Morning, history: History) -> Order {
   // The skyline and the Sun's depth that each stop keeps to are the ones in the settings.
   spec own = observer.chosen.place
-  claim every stop in result {
+  claim every stop in result.stops {
     every time in stop.span.start..=stop.span.end {
       own.lowest_altitude(stop.patch, time) > F64(own.horizon)
         and own.sun_altitude(time) <= -F64(own.sun_depth)
@@ -83,13 +85,14 @@ fn plan_for(chosen: Morning, history: History) -> List<Stop> {
   }
 
   // All else that's proved of `suggest` holds for the settings too, so no turn is wasted.
-  claim result == plan.suggest(own, chosen, observer.chosen.pace, history)
+  claim result.stops == plan.suggest(own, chosen, observer.chosen.pace, history)
 
-  plan.suggest(observer.place, chosen, observer.chosen.pace, history)
-}
+  // A recheck is fitted in by the same settings.
+  claim identical(result.place, own)
+    and result.turns == observer.chosen.pace.turns_on(chosen)
+    and result.pace == observer.chosen.pace
 
-fn order_with(chosen: Recheck) -> List<Stop> {
-  chosen.fit(@usual_stops, observer.chosen.pace.turns_on(@morning), observer.place)
+  Order(observer.place, chosen, observer.chosen.pace, history)
 }
 
 fn if_current(chosen: Recheck?) -> Recheck? {
@@ -98,13 +101,17 @@ fn if_current(chosen: Recheck?) -> Recheck? {
 
 fn refusal_of(choice: Recheck?) -> (Patch, Refusal)? {
   chosen = try choice
-  if chosen.has_begun_in(@stops) { return (chosen.patch, :turn_has_begun) }
-  _ = order_with(chosen) catch why { return (chosen.patch, why) }
+  if chosen.has_begun_in(@shown_order) { return (chosen.patch, :turn_has_begun) }
+  _ = chosen.fit(@usual) catch why { return (chosen.patch, why) }
   none
 }
 
 // A choice that's refused leaves the order as it was, with any recheck that it had.
 pub fn choose_recheck(patch: Patch) {
+  claim never uses notebook.save
+  claim never uses notebook.remove
+  claim never uses notebook.put_sample_away
+
   site_clock.catch_up()
   chosen = Recheck { patch, chosen_at: site_clock.now, midnight: @morning.midnight }
   @declined = if refusal_of(chosen) is none { none } else { chosen }
@@ -112,6 +119,10 @@ pub fn choose_recheck(patch: Patch) {
 }
 
 pub fn clear_recheck() {
+  claim never uses notebook.save
+  claim never uses notebook.remove
+  claim never uses notebook.put_sample_away
+
   @declined = none
   @saved_recheck.set(none)
 }
