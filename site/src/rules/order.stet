@@ -143,6 +143,7 @@ pub fn Recheck.fit(self, usual: Order) -> Order {
     Stop { patch: try patch_at(usual, if own == turn { taken } else { turn }), span: turn }
   })
 
+  // The turns are still in order, and each patch still has just one.
   prove every later in 0..stops.size {
     every earlier in 0..later { stops[earlier].span.end <= stops[later].span.start }
   }

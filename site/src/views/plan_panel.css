@@ -1,4 +1,4 @@
-ol { max-height: 19.6rem; overflow-y: auto; margin: 0 -0.4rem; padding: 2px; list-style: none }
+ol { max-height: 20.6rem; overflow-y: auto; margin: 0 -0.4rem; padding: 2px; list-style: none }
 li { margin: 0 }
 
 button {
@@ -26,7 +26,7 @@ button:hover, button[aria-pressed="true"] { background: var(--accent) }
 
 [aria-pressed="true"] .order { background: var(--dawn); color: var(--background) }
 .when { font-variant-numeric: tabular-nums }
-small { color: var(--muted-foreground); text-align: end }
+small { display: flex; flex-wrap: wrap; align-items: center; justify-content: end; gap: 0 0.4rem; color: var(--muted-foreground); text-align: end }
 .new { color: var(--dawn) }
 
 /* On a tablet the plan is under the chart, and has room for two columns. */
