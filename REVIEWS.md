@@ -69,3 +69,58 @@ README.md allows each of these. I saw each, and it could hurt.
   tabs, full storage, several Undos, and double clicks on Save, Delete and "Take the backup's".
 
 I had no real phone and no other browser, and didn't check the stars or the Moon.
+
+## 8 January 2027, a second review, at d0087e9
+
+The code is the same, so both bugs above still stand. I looked where that review didn't, again in
+Chromium with its clock set, and from the same start.
+
+### Bug
+
+**3. After a refused choice, a recheck can drop out of the order without the page saying so.**
+
+- **Input:** choose 17h −20° to recheck, which gets 03:55. Choose 12h −70°, which is refused, so
+  17h −20° stays. Then change "Horizon height" from 5 to 35.
+- **Right answer:** "No turn is left for 17h −20°", as the page says if the refused choice is left
+  out. README.md says of a recheck: "If it no longer fits, the page says so."
+- **What it did:** 17h −20° left the order, but the only warning was the old one, "No turn is left
+  for 12h −70°". Under it, "17h −20°, near Sabik" was still shown as chosen. It was the same at 03:55,
+  and the right warning came only with a reload. So the second look could be missed.
+- **An obstacle does it too:** choose 16h +20° and then 12h −70°, and add one from 90° to 200°, 80° high.
+
+### For the owner to decide
+
+Neither SPEC.md nor README.md rules these out. I saw each, and it could hurt.
+
+- **Typing a town's name doesn't move the site.** Type "Sapporo", which the list then offers, and
+  press Enter. The site is saved as "Sapporo", with Kōchi's latitude and longitude. The order runs to
+  05:25, when the Sun at Sapporo is only 9° down. In "Patch to recheck", Enter does pick the match.
+- **A session can be saved a day early, with no warning.** At 03:40 on 2 March, before the first turn,
+  mark a patch and type 02:00 to 03:30. The date that's filled in is 1 March. Also, a form that a
+  stray click opened in the evening comes back after the next dawn with the old date and times.
+- **Suggested marks don't follow the times.** At 05:40, press "mark what was suggested", which is
+  above the times, and then change "To" to 04:25. All nine stay marked, for a deep sweep of three turns.
+- **A click beside the settings dialog throws away all that was typed,** such as a list of obstacles.
+  So does Escape. Neither asks first.
+- **Hours of daylight count as searching.** 04:00 to 17:00, a slip of PM for AM, gives "13 h 00 min.
+  This counts as a deep sweep", with no warning.
+- **A smudge's own declination can pick a far-off patch.** "16h +5" and Enter rechecks 16h +50°, and
+  not 16h 0°, which holds +5°. "16h 30m +25" and the full-width "１６ｈ ＋２０" find nothing.
+
+### Tried, with no bug found
+
+- **The Moon, dawn and where to point:** every morning of 2027, at Kōchi and Adelaide, against a
+  separate calculation. The phase was within 1%, the Sun's depth at dawn within 0.25°, and one stop's
+  direction each morning within its rounding. "Up" or "down" was always right.
+- **Forty mornings in a row,** each logged by "mark what was suggested", with rechecks, haze and
+  reloads. The marks, ages, hours and share of sky all agreed with my own count.
+- **The pictures:** 9,926 points of the chart's shading, under 30 random skylines from 60°S to 60°N.
+  No stop was drawn behind a hill or an obstacle in the view from the site.
+- **Losing the browser:** killing it just after ticking haze or saving, a frozen tab, and coming Back
+  to a page after another tab's changes. Also blocked storage, and storage cleared under an open page.
+- **The logbook and the form:** search, sorting, deleting the last page's only row, years from 1 to
+  275760, Japanese input, dragging off the chart, and marking by finger on a turned chart.
+- **Size:** with 12,000 sessions of 60 patches (18 MB), a restore took 3 seconds, opening the page 1,
+  and a save 0.4. With 36 obstacles and 24 turns, the next morning took 0.2.
+
+I had no real phone and no other browser. I read through the stars, but had no catalog to check them by.
