@@ -164,3 +164,53 @@ test "settings can be changed again and again on a device that's too full to kee
   change(tab, "Minutes a patch", "25")
   expect tab.texts(css(".plan .when")) == ["04:10", "04:35", "05:00"]
 }
+
+const not_moved = "Your site hasn't moved. To move it, pick a town or type its position."
+
+fn saved_site(tab: BrowserTab) -> Text {
+  site = saved_settings(tab) else usual
+  position = "{site.place.latitude.to_fixed(2)} {site.place.longitude.to_fixed(2)}"
+  "{site.site_name} {position} {site.zone}"
+}
+
+test "typing a town's name moves the site there" {
+  set_time_limit(2m)
+
+  tab = open_notebook([])
+  tab.click(css("#site"))
+  tab.type("Site name", "Sapporo")
+  if each(true, false) { tab.press("enter") } else { tab.click("Save settings") }
+  expect saved_site(tab) == "Sapporo 43.06 141.35 Asia/Tokyo"
+  expect tab.has_text(css(".conditions"), "Dark until 04:52.")
+
+  change(tab, "Site name", "kochi")
+  expect saved_site(tab) == "Kōchi 33.56 133.53 Asia/Tokyo"
+  expect tab.has_text(css(".conditions"), "Dark until 05:25.")
+
+  change(tab, "Site name", "adelaide")
+  expect saved_site(tab) == "Adelaide -34.93 138.60 Australia/Adelaide"
+}
+
+test "a position that's typed with a town's name is kept, and outlasts another change" {
+  set_time_limit(2m)
+
+  tab = open_notebook([])
+  tab.click(css("#site"))
+  tab.type("Site name", "Sapporo")
+  tab.type("Latitude, ° north", "43.2")
+  tab.type("Longitude, ° east", "141")
+  tab.click("Save settings")
+  expect saved_site(tab) == "Sapporo 43.20 141.00 Asia/Tokyo"
+  change(tab, "Patches a morning", "5")
+  expect saved_site(tab) == "Sapporo 43.20 141.00 Asia/Tokyo"
+}
+
+test "any other name is saved where the site was, and the dialog says so first" {
+  tab = open_notebook([])
+  tab.click(css("#site"))
+  expect not tab.is_visible(not_moved)
+  tab.type("Site name", "Osaka")
+  expect tab.is_visible(not_moved)
+  tab.click("Save settings")
+  expect saved_site(tab) == "Osaka 33.56 133.53 Asia/Tokyo"
+}
