@@ -1,5 +1,7 @@
 import json
+import random
 import test_tabs { BrowserTab, css, open_tab, role }
+import unicode
 import ../rules/fixtures { sweep }
 import ../rules/observatory { Observatory }
 import ../rules/patches
@@ -213,4 +215,67 @@ test "any other name is saved where the site was, and the dialog says so first" 
   expect tab.is_visible(not_moved)
   tab.click("Save settings")
   expect saved_site(tab) == "Osaka 33.56 133.53 Asia/Tokyo"
+}
+
+type SiteStep = type_town | type_other_name | pick_town | latitude | longitude | zone | find_me
+
+fn site_of(town: Town) -> Text {
+  "{town.latitude.to_fixed(2)} {town.longitude.to_fixed(2)} {town.zone}"
+}
+
+fn site_in_fields(tab: BrowserTab) -> Text {
+  position = ["Latitude, ° north", "Longitude, ° east"].map(
+    field => (tab.value(field).to_float() else panic("not a number")).to_fixed(2)
+  )
+  "{position.join(" ")} {tab.value("Time zone")}"
+}
+
+test "however the site's fields are filled in, it's where they say, or the dialog said it isn't" {
+  set_time_limit(3m)
+
+  var rng = random.new(each(1, 2))
+  tab = open_notebook([])
+  tab.set_allowed(:geolocation, true)
+  tab.set_position(-31.27, 149.07)
+  for _ in 0..15 {
+    tab.click(css("#site"))
+    (old_name, old_site) = (tab.value("Site name"), site_in_fields(tab))
+    var named: Town? = none, name_of_fields = old_name, is_by_hand = false
+    for _ in 0..=rng.below(3) {
+      town = Town.all[rng.below(Town.all.size)]
+      step = SiteStep.all[rng.weighted([6.0, 2.0, 2.0, 1.0, 1.0, 1.0, 1.0]) else panic("no step")]
+      match step {
+        :type_town =>
+          tab.type("Site name", [town.label, town.name, unicode.upper(town.label)][rng.below(3)])
+        :type_other_name => tab.type("Site name", "{town.label} Hill")
+        :pick_town => {
+          tab.type("Site name", town.name[..3])
+          tab.click(role(:option, town.label))
+          name_of_fields = town.label
+        }
+        :latitude => tab.type("Latitude, ° north", "{rng.between(-50, 50)}")
+        :longitude => tab.type("Longitude, ° east", "{rng.between(-180, 180)}")
+        :zone => tab.type("Time zone", "Asia/Seoul")
+        :find_me => tab.click("Find me")
+      }
+
+      tab.focus("Patches a morning")
+      if step is :type_town | :pick_town { named = town }
+      if step is :type_other_name | :find_me { named = none }
+      if step is not (:type_town | :type_other_name) { is_by_hand = step != :pick_town }
+    }
+
+    (name, site) = (tab.value("Site name"), site_in_fields(tab))
+    moves = named is not none and not is_by_hand and name != name_of_fields
+    expect tab.is_visible(not_moved)
+      == (name != old_name and site == old_site and not moves and named.map(site_of) != site)
+    expected = if named is some(town) and moves {
+      "{town.label} {site_of(town)}"
+    } else {
+      "{name} {site}"
+    }
+
+    tab.click("Save settings")
+    expect saved_site(tab) == expected
+  }
 }
