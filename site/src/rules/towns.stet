@@ -1,4 +1,5 @@
 // A few places to start from, most of them known for their comet hunters.
+import text_search
 
 pub table Town | label: Str  | latitude: F64 | longitude: F64 | zone: Str {
   kochi        | "Kōchi"     | 33.56         | 133.53         | "Asia/Tokyo"
@@ -13,3 +14,13 @@ pub table Town | label: Str  | latitude: F64 | longitude: F64 | zone: Str {
   paris        | "Paris"     | 48.85         | 2.34           | "Europe/Paris"
   tucson       | "Tucson"    | 32.22         | -110.97        | "America/Phoenix"
 }
+
+// The town with this whole name, whatever its capitals or accents.
+pub fn named(name: Str) -> Town? {
+  folded = text_search.fold(name.trim())
+  Town.all.first_where(town => text_search.fold(town.label) == folded)
+}
+
+expect Town.all.all(town => named(town.label) == town)
+expect named(" TŌKYŌ ") == :tokyo and named("Ko\u{304}chi") == :kochi
+expect named("Sap") is none and named("Naha Bay") is none and named("") is none

@@ -15,20 +15,40 @@ pub view SettingsDialog(on.close) {
   var seen = observer.chosen
   var typed = observer.chosen
   var entries = obstacles.entries_for(observer.place.obstacles)
-  live is_zone_known = site_clock.is_known_zone(@typed.zone)
+
+  // The name that the position and zone in the fields came with. It's none once the observer has
+  // typed either, or pressed "Find me".
+  var placed_as: Text? = observer.chosen.site_name
+
+  // Typing a town's name counts as picking it.
+  live meant: Settings = if @placed_as is some(name)
+      and name.trim() != @typed.site_name.trim()
+      and towns.named(@typed.site_name) is some(town) {
+    @typed.moved_to(town)
+  } else {
+    @typed
+  }
+
+  live is_zone_known = site_clock.is_known_zone(@meant.zone)
 
   fn save() {
     if not @is_zone_known { return Window.focus("zone") }
-    @typed.place.obstacles =
+    var changed = copy @meant
+    changed.place.obstacles =
       obstacles.from_entries(@entries) else return obstacle_fields.focus_mistake(@entries)
-    if @typed.site_name.is_blank() { @typed.site_name = "My site" }
-    if observer.choose(@typed, @seen) { on.close() }
+    if changed.site_name.is_blank() { changed.site_name = "My site" }
+    if observer.choose(changed, @seen) { on.close() }
   }
 
   <Dialog aria-label="Site and habits" on.close={on.close()}>
     <form on.submit={save()}>
       <h2>"Your site"</h2>
-      <SiteFields typed={edit @typed}/>
+      <SiteFields typed={edit @typed} placed_as={edit @placed_as}/>
+      if @meant.is_only_renamed(@seen) {
+        <p class="warning" role="status">
+          "Your site hasn't moved. To move it, pick a town or type its position."
+        </p>
+      }
       if not @is_zone_known {
         <p class="danger" role="alert">"Name a time zone such as Asia/Tokyo."</p>
       }
@@ -49,7 +69,7 @@ pub view SettingsDialog(on.close) {
   </Dialog>
 }
 
-view SiteFields(edit typed: Settings) {
+view SiteFields(edit typed: Settings, edit placed_as: Text?) {
   var is_refused = false
   live search: Text = if @typed.site_name == observer.chosen.site_name {
     ""
@@ -59,20 +79,18 @@ view SiteFields(edit typed: Settings) {
 
   live matches = Town.all.filter(town => text_search.contains(town.label, @search))
 
-  fn move_to(name: Str, latitude: F64, longitude: F64, zone: Str) {
-    (@typed.site_name, @typed.zone) = (name, zone)
-    @typed.place.latitude = latitude.round_to(2)
-    @typed.place.longitude = longitude.round_to(2)
-  }
+  fn pick(town: Town) { (@typed, @placed_as) = (@typed.moved_to(town), town.label) }
 
   fn locate() {
-    @is_refused = false
+    (@is_refused, @placed_as) = (false, none)
     found = await navigator.geolocation.current_position() catch _ {
       @is_refused = true
       return
     }
 
-    move_to("My site", found.coords.latitude, found.coords.longitude, locale.zone_name() else "UTC")
+    (@typed.site_name, @typed.zone) = ("My site", locale.zone_name() else "UTC")
+    @typed.place.latitude = found.coords.latitude.round_to(2)
+    @typed.place.longitude = found.coords.longitude.round_to(2)
   }
 
   <div class="pair">
@@ -83,7 +101,7 @@ view SiteFields(edit typed: Settings) {
         text={@typed.site_name}
         options={@matches}
         on.input={@typed.site_name = value}
-        on.pick={move_to(value.label, value.latitude, value.longitude, value.zone)}
+        on.pick={pick(value)}
       >
         view row(town) { {town.label} }
       </Combobox>
@@ -98,12 +116,20 @@ view SiteFields(edit typed: Settings) {
     }
   </div>
   <div class="pair">
-    <label>"Latitude, ° north" <input required value={edit @typed.place.latitude}/></label>
-    <label>"Longitude, ° east" <input required value={edit @typed.place.longitude}/></label>
+    <label>
+      "Latitude, ° north"
+      <input required value={edit @typed.place.latitude} on.input={@placed_as = none}/>
+    </label>
+    <label>
+      "Longitude, ° east"
+      <input required value={edit @typed.place.longitude} on.input={@placed_as = none}/>
+    </label>
     <small class="muted">"South and west are negative."</small>
   </div>
   <div class="pair">
-    <label>"Time zone" <input id="zone" value={edit @typed.zone}/></label>
+    <label>
+      "Time zone" <input id="zone" value={edit @typed.zone} on.input={@placed_as = none}/>
+    </label>
     <label>
       "Horizon height, °" <input required inputmode="numeric" value={edit @typed.place.horizon}/>
     </label>

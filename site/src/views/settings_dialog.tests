@@ -279,3 +279,27 @@ test "however the site's fields are filled in, it's where they say, or the dialo
     expect saved_site(tab) == expected
   }
 }
+
+test "a town's name doesn't move a site that was placed by hand, even where it was before" {
+  set_time_limit(2m)
+
+  tab = open_notebook([])
+  tab.set_allowed(:geolocation, false)
+  tab.click(css("#site"))
+  tab.type("Site name", "Sapporo")
+  expect not tab.is_visible(not_moved)
+  if each(true, false) { tab.type("Latitude, ° north", "33.560") } else { tab.click("Find me") }
+  expect tab.is_visible(not_moved)
+  tab.click("Save settings")
+  expect saved_site(tab) == "Sapporo 33.56 133.53 Asia/Tokyo"
+}
+
+test "typing the old town's name after picking another brings the site back" {
+  tab = open_notebook([])
+  tab.click(css("#site"))
+  tab.type("Site name", "tuc")
+  tab.click(role(:option, "Tucson"))
+  tab.type("Site name", "Kōchi")
+  tab.press("enter")
+  expect saved_site(tab) == "Kōchi 33.56 133.53 Asia/Tokyo"
+}
