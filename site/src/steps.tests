@@ -1,6 +1,6 @@
 // Steps that the page tests share. Their clock starts at 18:00 in Japan, on Monday 1 March 2027.
 import json
-import test_tabs { BrowserTab, css, open_tab }
+import test_tabs { BrowserTab, css, open_tab, role }
 import ./rules/backup { Backup }
 import ./rules/fixtures { kochi_with }
 import ./rules/obstacles { Obstacles }
@@ -94,4 +94,28 @@ pub fn fill_obstacle(tab: BrowserTab, number: Int, typed: [Str]) {
   for i, text in typed {
     tab.type(css("[aria-label='Obstacle {number}'] label:nth-child({i + 1}) input"), text)
   }
+}
+
+pub fn choose(tab: BrowserTab, name: Str) {
+  tab.type("Patch to recheck", name)
+  tab.click(role(:option, name))
+}
+
+// Each stop's time and patch, and then "Recheck" if it says so.
+pub fn order(tab: BrowserTab) -> List<Text> {
+  (times, names) = (tab.texts(css(".plan .when")), tab.texts(css(".plan li strong")))
+  notes = tab.texts(css(".plan li small"))
+  List.filled_by(times.size, i => {
+    "{times[i]} {names[i]}{if notes[i].starts_with("Recheck") { " Recheck" } else { "" }}"
+  })
+}
+
+// Whether "mark what was suggested" marks just these patches, for those times on 2 March.
+pub fn are_suggested(tab: BrowserTab, from: Str, to: Str, names: [Str]) -> Bool {
+  tab.click("Log a session")
+  fill_session(tab, "2027-03-02", from, to, "12")
+  tab.click("mark what was suggested")
+  are_marked = are_drawn(tab, "marked", names)
+  tab.click("Discard")
+  are_marked
 }

@@ -1,14 +1,14 @@
 import json
 import test_tabs { BrowserTab, css, open_tab, wait }
 import ../rules/fixtures { japan, kochi, ridge, sweep }
-import ../rules/observatory { Observatory }
+import ../rules/observatory { Observatory, SunDepth }
 import ../rules/obstacles { Obstacle }
 import ../rules/patches { Patch }
-import ../rules/plan { Pace }
+import ../rules/plan { Pace, PatchCount, PatchMinutes }
 import ../rules/settings { Settings, usual }
 import ../steps {
-  are_drawn, count_up_at_dawn, fill_session, open_behind, open_notebook, settings_with,
-  store_settings,
+  are_drawn, are_suggested, choose, count_up_at_dawn, fill_session, open_behind, open_notebook,
+  settings_with, store_settings,
 }
 
 with test_tabs
@@ -104,6 +104,41 @@ test "whatever changes once the turns have begun, what's marked is the order tha
   fill_session(tab, "2027-03-02", "03:55", "05:20", "12")
   tab.click("mark what was suggested")
   expect order.size == 9 and are_drawn(tab, "marked", order.map(name => name[..]))
+}
+
+fn with_depth(sun_depth: SunDepth) -> Settings {
+  Settings { ..usual, place: Observatory { ..kochi, sun_depth } }
+}
+
+fn with_pace(patch_count: PatchCount, minutes_each: PatchMinutes) -> Settings {
+  Settings { ..usual, pace: Pace { patch_count, minutes_each } }
+}
+
+test "after a change in mid-morning, a recheck's turn marks the recheck" {
+  set_time_limit(2m)
+
+  tab = open_notebook([])
+  wait(10h + 27m)
+  store_settings(tab, with_depth(14))
+  choose(tab, "16h +20°")
+  expect steps.order(tab).has("04:30 16h +20° Recheck")
+  wait(73m)
+  expect are_suggested(tab, "04:30", "04:40", ["16h +20°"])
+  expect are_suggested(tab, "04:15", "04:30", ["18h −10°", "18h 0°"])
+}
+
+test "a long turn that had begun gives way to the first turn of a quicker pace" {
+  set_time_limit(2m)
+
+  tab = open_notebook([])
+  store_settings(tab, with_pace(3, 30))
+  expect steps.order(tab).has("04:25 19h +10°")
+  wait(10h + 27m)
+  store_settings(tab, with_pace(9, 10))
+  expect steps.order(tab).has("04:35 19h +20°")
+  wait(73m)
+  expect are_suggested(tab, "04:35", "04:45", ["19h +20°"])
+  expect are_suggested(tab, "04:25", "04:35", ["19h +10°"])
 }
 
 test "an order that's first seen half way through is the log's own, and outlasts a look ahead" {

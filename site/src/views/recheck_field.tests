@@ -2,7 +2,7 @@ import test_tabs { BrowserTab, css, open_tab, role, wait }
 import ../rules/fixtures { ridge, sweep }
 import ../rules/obstacles { Obstacle }
 import ../rules/patches
-import ../steps { are_drawn, fill_session, open_notebook, settings_with, store_settings, totals }
+import ../steps { are_drawn, choose, fill_session, open_notebook, order, settings_with, store_settings, totals }
 
 with test_tabs
 
@@ -10,20 +10,6 @@ const usual_order: List<Text> = [
   "03:55 19h +30°", "04:05 18h +10°", "04:15 18h −10°", "04:25 18h 0°", "04:35 19h +20°",
   "04:45 19h +10°", "04:55 19h 0°", "05:05 19h −20°", "05:15 20h 0°",
 ]
-
-fn choose(tab: BrowserTab, name: Str) {
-  tab.type("Patch to recheck", name)
-  tab.click(role(:option, name))
-}
-
-// Each stop's time and patch, and then "Recheck" if it says so.
-fn order(tab: BrowserTab) -> List<Text> {
-  (times, names) = (tab.texts(css(".plan .when")), tab.texts(css(".plan li strong")))
-  notes = tab.texts(css(".plan li small"))
-  List.filled_by(times.size, i => {
-    "{times[i]} {names[i]}{if notes[i].starts_with("Recheck") { " Recheck" } else { "" }}"
-  })
-}
 
 fn usual_but(changed: [Str]) -> List<Text> {
   usual_order.map(stop => "{changed.first_where(it => it[..5] == stop[..5]) else stop}")
