@@ -21,6 +21,11 @@ pub fn updated(kept: [Stop], shown: [Stop], now: Minute) -> List<Stop> {
     }
   }
 
+  // Each turn that's still to come is kept as it's shown, whatever came before it.
+  claim every stop in shown {
+    if now < stop.span.start { result.has(stop) }
+  }
+
   // The rest of the order is kept as it's shown.
   claim every stop in shown {
     result.has(stop)

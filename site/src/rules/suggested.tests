@@ -17,3 +17,41 @@ test "a new order takes over from the next turn, and a patch that comes again is
 test "a turn is forgotten after 30 days" {
   expect updated([turn(vega, 0), turn(altair, 10)], [], 30 * 1440 + 5) == [turn(altair, 10)]
 }
+
+type Few = Int where 0 <= it <= 12
+
+// After `wait` minutes, the page shows an order whose turns begin from `first`.
+data Change { wait: Few, first: Few, minutes_each: Few, stops: List<Patch> }
+
+// The observer starts on each turn as it begins, and leaves it when it ends or the next begins.
+test "however the order changes, each minute marks the patch that was being swept" (
+  changes: List<Change>,
+) {
+  var kept = List<Stop>(), shown = List<Stop>(), missed = List<Stop>()
+  var now = -1, current: Stop? = none, swept = List<Patch?>()
+  for change in changes {
+    length = change.minutes_each + 2
+    shown = List.filled_by(min(change.stops.size, 6), i => {
+      start = change.first + i * length
+      Stop { patch: change.stops[i], span: Span { start, end: start + length } }
+    })
+
+    kept = updated(kept, shown, now)
+    missed.extend(shown.filter(it => it.span.start <= now))
+    for _ in 0..change.wait {
+      now += 1
+      current = shown.first_where(it => it.span.start == now) else current
+      swept.push(if current is some(it) and now < it.span.end { it.patch } else { none })
+    }
+  }
+
+  for minute, patch in swept {
+    span = Span { start: minute, end: minute + 1 }
+    marked = patches_during(kept, span)
+    if patch is some(expected) {
+      expect marked == [expected]
+    } else {
+      expect marked.all(found => missed.any(it => it.patch == found and it.span.overlaps(span)))
+    }
+  }
+}
