@@ -140,7 +140,7 @@ pub fn Recheck.fit(self, usual: Order) -> Order {
 
   stops = usual.turns.filter_map(turn => {
     if turn == taken { return Stop { patch: @patch, span: turn } }
-    Stop { patch: try patch_at(usual, if own == turn { taken } else { turn }), span: turn }
+    Stop { patch: try usual.patch_at(if own == turn { taken } else { turn }), span: turn }
   })
 
   // The turns are still in order, and each patch still has just one.
@@ -168,11 +168,11 @@ fn Recheck.can_take(self, turn: Span, own: Span?, usual: Order) -> Bool {
   if own == turn { return true }
 
   // The other patch in a trade is an ordinary stop, so the Moon still counts for it.
-  (some(later), some(other)) = (own, patch_at(usual, turn)) else return true
+  (some(later), some(other)) = (own, usual.patch_at(turn)) else return true
   plan.is_observable(usual.place, other, later)
     and not priority.is_in_moon_glare(usual.place, other, later.start)
 }
 
-fn patch_at(order: Order, turn: Span) -> Patch? {
-  order.stops.first_where(stop => stop.span == turn)?.patch
+pub fn Order.patch_at(self, turn: Span) -> Patch? {
+  @stops.first_where(stop => stop.span == turn)?.patch
 }

@@ -21,8 +21,8 @@ fn changes(usual: Order, patch: Patch, chosen_at: Minute = 0) -> List<Text> {
   order = rechecked(usual, patch, chosen_at)
   var changed = List<Text>()
   for index, turn in usual.turns {
-    now = patch_at(order, turn)
-    if now != patch_at(usual, turn) { changed.push("{index + 1}: {now?.name() else "empty"}") }
+    now = order.patch_at(turn)
+    if now != usual.patch_at(turn) { changed.push("{index + 1}: {now?.name() else "empty"}") }
   }
 
   changed

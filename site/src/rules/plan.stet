@@ -48,7 +48,7 @@ pub fn Pace.turns_on(self, morning: Morning) -> List<Span> {
   turns
 }
 
-pub data Stop is Json { patch: Patch, span: Span }
+pub data Stop { patch: Patch, span: Span }
 
 // What's known of the sky so far, which decides what's worth a look.
 pub data History { coverage: Coverage, emerging: List<Patch> }

@@ -2,8 +2,8 @@ const vega = patches.at(18, 12)
 const altair = patches.at(19, 9)
 const deneb = patches.at(20, 13)
 
-fn turn(patch: Patch, start: Minute) -> Stop {
-  Stop { patch, span: Span { start, end: start + 10 } }
+fn turn(patch: Patch, start: Minute) -> Turn {
+  Turn { patch, span: Span { start, end: start + 10 } }
 }
 
 test "a new order takes over from the next turn, and a patch that comes again is marked once" {
@@ -14,6 +14,24 @@ test "a new order takes over from the next turn, and a patch that comes again is
   expect patches_during(kept, Span { start: 10, end: 20 }) == [altair]
 }
 
+test "a turn that a change cut short gets its minutes back if that change is undone in time" {
+  usual = [turn(vega, 0), turn(altair, 10)]
+  changed = updated(usual, [turn(deneb, 5)], 2)
+  expect patches_during(changed, Span { start: 5, end: 10 }) == [deneb]
+  expect patches_during(updated(changed, usual, 4), Span { start: 5, end: 10 }) == [vega]
+}
+
+test "an empty turn cuts one short too" {
+  kept = updated([turn(vega, 0)], [Turn { ..turn(vega, 5), patch: none }], 2)
+  expect patches_during(kept, Span { start: 4, end: 10 }) == [vega]
+  expect patches_during(kept, Span { start: 5, end: 10 }).is_empty()
+}
+
+test "a record that an earlier version wrote is read" {
+  saved = `[{"patch":{"hour":18,"band":12},"span":{"start":0,"end":10}}]`
+  expect json.decode<List<Turn>>(saved) == [turn(vega, 0)]
+}
+
 test "a turn is forgotten after 30 days" {
   expect updated([turn(vega, 0), turn(altair, 10)], [], 30 * 1440 + 5) == [turn(altair, 10)]
 }
@@ -21,19 +39,19 @@ test "a turn is forgotten after 30 days" {
 type Few = Int where 0 <= it <= 12
 
 // After `wait` minutes, the page shows an order whose turns begin from `first`.
-data Change { wait: Few, first: Few, minutes_each: Few, stops: List<Patch> }
+data Change { wait: Few, first: Few, minutes_each: Few, stops: List<Patch?> }
 
 // The observer starts on each turn as it begins, and leaves it when it ends or the next begins.
 test "however the order changes, each minute marks the patch that was being swept" (
   changes: List<Change>,
 ) {
-  var kept = List<Stop>(), shown = List<Stop>(), missed = List<Stop>()
-  var now = -1, current: Stop? = none, swept = List<Patch?>()
+  var kept = List<Turn>(), shown = List<Turn>(), missed = List<Turn>()
+  var now = -1, current: Turn? = none, swept = List<Patch?>()
   for change in changes {
     length = change.minutes_each + 2
     shown = List.filled_by(min(change.stops.size, 6), i => {
       start = change.first + i * length
-      Stop { patch: change.stops[i], span: Span { start, end: start + length } }
+      Turn { patch: change.stops[i], span: Span { start, end: start + length } }
     })
 
     kept = updated(kept, shown, now)

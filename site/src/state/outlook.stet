@@ -6,7 +6,7 @@ import ../rules/order { Order, Recheck, Refusal }
 import ../rules/patches { Patch }
 import ../rules/plan { History, Stop }
 import ../rules/spans { Minute, Span }
-import ../rules/suggested
+import ../rules/suggested { Turn }
 import ./notebook
 import ./observer
 import ./site_clock
@@ -60,14 +60,16 @@ pub live shown_stop: Stop? = @stops.first_where(stop => @picked == stop)
 pub live shown_time: Minute = @shown_stop?.span.start else @morning.end()
 
 // The observer didn't ask for this to be saved, so a failure isn't worth a notice.
-live told = storage.slot("suggested", List<Stop>(), shows_notice: false)
+live told = storage.slot("suggested", List<Turn>(), shows_notice: false)
+
+live turns = suggested.turns_of(@shown_order)
 
 task note_the_order {
   run while notebook.is_loaded and @days_ahead == 0
-  restart on @stops
+  restart on @turns
 
   site_clock.catch_up()
-  (shown, now) = (@stops, site_clock.now)
+  (shown, now) = (@turns, site_clock.now)
   @told.change(kept => kept = suggested.updated(kept, shown, now))
 }
 

@@ -2,7 +2,9 @@ import test_tabs { BrowserTab, css, open_tab, role, wait }
 import ../rules/fixtures { ridge, sweep }
 import ../rules/obstacles { Obstacle }
 import ../rules/patches
-import ../steps { are_drawn, choose, fill_session, open_notebook, order, settings_with, store_settings, totals }
+import ../steps {
+  are_drawn, choose, fill_session, open_notebook, order, settings_with, store_settings, totals,
+}
 
 with test_tabs
 
