@@ -141,6 +141,30 @@ test "a long turn that had begun gives way to the first turn of a quicker pace" 
   expect are_suggested(tab, "04:25", "04:35", ["19h +10°"])
 }
 
+test "a session that's logged while looking ahead changes what's marked for the next dawn" {
+  set_time_limit(2m)
+
+  evening = open_notebook([])
+  evening.click("Morning after")
+  evening.press_in(css("#chart"), "left")
+  for _ in 0..3 { evening.press("up") }
+  evening.press("space")
+  expect are_drawn(evening, "marked", ["19h +30°"])
+  fill_session(evening, "2027-03-01", "04:00", "05:00", "12")
+  evening.click("Save session")
+  evening.close()
+
+  late = each(0m, 15m)
+  wait(9h + 55m + late)
+  tab = open_tab("/")
+  expect steps.order(tab)[0] == "03:55 18h +20°"
+  wait(105m - late)
+  expect are_suggested(tab, "03:55", "05:25", [
+    "18h +20°", "18h +10°", "18h −10°", "18h 0°", "19h +20°", "19h +10°", "19h 0°", "19h −20°",
+    "20h 0°",
+  ])
+}
+
 test "an order that's first seen half way through is the log's own, and outlasts a look ahead" {
   set_time_limit(2m)
 
