@@ -76,19 +76,8 @@ test "what's marked as suggested after dawn is the order that was shown before i
 // Each of these gives another order for a morning that's worked out again.
 type Change = log_earlier_session | delete_session | raise_horizon | add_obstacle | slow_down
 
-test "whatever changes once the turns have begun, what's marked is the order that was followed" {
-  set_time_limit(2m)
-
-  evening = open_notebook([sweep("2027-02-28 04:00", patches.all.filter(it => it.hour == 19))])
-  order = evening.texts(css(".plan li strong"))
-  evening.close()
-
-  // It's 05:20, in the last turn, or else 06:00, after dawn.
-  wait(each(11h + 20m, 12h))
-  tab = open_tab("/")
-  match each(
-    Change.log_earlier_session, :delete_session, :raise_horizon, :add_obstacle, :slow_down,
-  ) {
+fn make(tab: BrowserTab, change: Change, order: [Text]) {
+  match change {
     :log_earlier_session => {
       late = sweep("2027-03-01 04:00", patches.all.filter(it => order.has(it.name())))
       tab.store_file("sessions/{late.id}", json.encode(late).bytes)
@@ -99,7 +88,23 @@ test "whatever changes once the turns have begun, what's marked is the order tha
     :slow_down =>
       store_settings(tab, Settings { ..usual, pace: Pace { patch_count: 3, minutes_each: 25 } })
   }
+}
 
+test "whatever changes once the turns have begun, what's marked is the order that was followed" {
+  set_time_limit(2m)
+
+  evening = open_notebook([sweep("2027-02-28 04:00", patches.all.filter(it => it.hour == 19))])
+  order = evening.texts(css(".plan li strong"))
+  evening.close()
+
+  // It's 05:20, in the last turn, or else 06:00, after dawn.
+  wait(each(11h + 20m, 12h))
+  tab = open_tab("/")
+  make(
+    tab,
+    each(Change.log_earlier_session, :delete_session, :raise_horizon, :add_obstacle, :slow_down),
+    order,
+  )
   tab.click("Log a session")
   fill_session(tab, "2027-03-02", "03:55", "05:20", "12")
   tab.click("mark what was suggested")
@@ -163,6 +168,26 @@ test "a session that's logged while looking ahead changes what's marked for the 
     "18h +20°", "18h +10°", "18h −10°", "18h 0°", "19h +20°", "19h +10°", "19h 0°", "19h −20°",
     "20h 0°",
   ])
+}
+
+test "whatever changes, and whenever, looking ahead makes no difference to what's recorded" {
+  set_time_limit(3m)
+
+  log = [sweep("2027-02-28 04:00", patches.all.filter(it => it.hour == 19))]
+  (plain, ahead) = (open_notebook(log), open_notebook(log, browser: "phone"))
+  for tab in [plain, ahead] { choose(tab, "16h +20°") }
+  order = plain.texts(css(".plan li strong"))
+  ahead.click("Morning after")
+
+  // From 04:00, the changes fall all through the morning, and the last is after dawn.
+  wait(each(0h, 10h))
+  for change in Change.all {
+    before = plain.stored(:local, "suggested")
+    for tab in [plain, ahead] { make(tab, change, order) }
+    wait(25m)
+    expect plain.stored(:local, "suggested") != before
+    expect ahead.stored(:local, "suggested") == plain.stored(:local, "suggested")
+  }
 }
 
 test "an order that's first seen half way through is the log's own, and outlasts a look ahead" {
