@@ -1,7 +1,7 @@
 // The morning that's being planned, and what follows from it.
 import storage
 import ../rules/coverage { Coverage }
-import ../rules/mornings { Morning }
+import ../rules/mornings { Emergence, Morning }
 import ../rules/order { Order, Recheck, Refusal }
 import ../rules/patches { Patch }
 import ../rules/plan { History, Stop }
@@ -24,8 +24,8 @@ pub live date = site_clock.date_of(@morning.midnight + 6 * 60)
 
 pub live swept = Coverage(notebook.shown, @morning.end())
 
-pub live emergences =
-  mornings.emergences(observer.place, @morning, observer.chosen.pace.minutes_each)
+live next_emergences = emergences_on(site_clock.next_morning)
+pub live emergences = if @days_ahead == 0 { @next_emergences } else { emergences_on(@morning) }
 
 pub live emerging = @emergences.filter(it => it.is_out()).map(it => it.patch)
 
@@ -36,18 +36,26 @@ live last_turn = Span {
 
 pub live in_reach = patches.all.filter(it => plan.is_observable(observer.place, it, @last_turn))
 
-live usual = plan_for(@morning, History.before(@morning, notebook.shown, @emergences))
+// The recheck and the record are for the next dawn, whichever morning is shown.
+live usual = plan_for(
+  site_clock.next_morning,
+  History.before(site_clock.next_morning, notebook.shown, @next_emergences),
+)
 
 live saved_recheck = storage.slot<Recheck?>("recheck", none)
 pub live recheck: Recheck? = if_current(@saved_recheck.value)
 
-live shown_order: Order = if @recheck is some(chosen) {
+live next_order: Order = if @recheck is some(chosen) {
   chosen.fit(@usual) catch _ { @usual }
 } else {
   @usual
 }
 
-pub live stops: List<Stop> = @shown_order.stops
+pub live stops: List<Stop> = if @days_ahead == 0 {
+  @next_order.stops
+} else {
+  plan_for(@morning, History.before(@morning, notebook.shown, @emergences)).stops
+}
 
 // A recheck that was accepted can lose its turn later, if the settings or the log change.
 pub live refusal: (Patch, Refusal)? = refusal_of(if_current(@declined)) else refusal_of(@recheck)
@@ -62,10 +70,10 @@ pub live shown_time: Minute = @shown_stop?.span.start else @morning.end()
 // The observer didn't ask for this to be saved, so a failure isn't worth a notice.
 live told = storage.slot("suggested", List<Turn>(), shows_notice: false)
 
-live turns = suggested.turns_of(@shown_order)
+live turns = suggested.turns_of(@next_order)
 
 task note_the_order {
-  run while notebook.is_loaded and @days_ahead == 0
+  run while notebook.is_loaded
   restart on @turns
 
   site_clock.catch_up()
@@ -74,6 +82,10 @@ task note_the_order {
 }
 
 pub fn suggested_during(span: Span) -> List<Patch> { suggested.patches_during(@told.value, span) }
+
+fn emergences_on(chosen: Morning) -> List<Emergence> {
+  mornings.emergences(observer.place, chosen, observer.chosen.pace.minutes_each)
+}
 
 fn plan_for(chosen: Morning, history: History) -> Order {
   // The skyline and the Sun's depth that each stop keeps to are the ones in the settings.
@@ -98,12 +110,12 @@ fn plan_for(chosen: Morning, history: History) -> Order {
 }
 
 fn if_current(chosen: Recheck?) -> Recheck? {
-  if @days_ahead == 0 and (try chosen).is_for(@morning) { chosen } else { none }
+  if (try chosen).is_for(site_clock.next_morning) { chosen } else { none }
 }
 
 fn refusal_of(choice: Recheck?) -> (Patch, Refusal)? {
   chosen = try choice
-  if chosen.has_begun_in(@shown_order) { return (chosen.patch, :turn_has_begun) }
+  if chosen.has_begun_in(@next_order) { return (chosen.patch, :turn_has_begun) }
   _ = chosen.fit(@usual) catch why { return (chosen.patch, why) }
   none
 }
@@ -115,7 +127,7 @@ pub fn choose_recheck(patch: Patch) {
   claim never uses notebook.put_sample_away
 
   site_clock.catch_up()
-  chosen = Recheck { patch, chosen_at: site_clock.now, midnight: @morning.midnight }
+  chosen = Recheck { patch, chosen_at: site_clock.now, midnight: site_clock.next_morning.midnight }
   @declined = if refusal_of(chosen) is none { none } else { chosen }
   if @declined is none { @saved_recheck.set(chosen) }
 }
@@ -130,7 +142,10 @@ pub fn clear_recheck() {
 }
 
 pub fn is_recheck(stop: Stop) -> Bool {
-  @recheck is some(chosen) and stop.patch == chosen.patch and stop.span.start > chosen.chosen_at
+  @days_ahead == 0
+    and @recheck is some(chosen)
+    and stop.patch == chosen.patch
+    and stop.span.start > chosen.chosen_at
 }
 
 pub fn show(stop: Stop) { @picked = stop }

@@ -255,3 +255,11 @@ test "a damaged recheck leaves the usual order, and another can be chosen" {
   tab.reload()
   expect order(tab) == usual_but(["03:55 16h +20° Recheck"])
 }
+
+test "a later morning's stop isn't called a recheck, though it has the same patch" {
+  tab = open_notebook([])
+  choose(tab, "19h +30°")
+  expect order(tab)[0] == "03:55 19h +30° Recheck"
+  tab.click("Morning after")
+  expect order(tab)[0] == "03:54 19h +30°"
+}
