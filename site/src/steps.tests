@@ -3,7 +3,9 @@ import json
 import test_tabs { BrowserTab, css, open_tab, role }
 import ./rules/backup { Backup }
 import ./rules/fixtures { kochi_with }
+import ./rules/observatory { Observatory, SunDepth }
 import ./rules/obstacles { Obstacles }
+import ./rules/plan { Pace, PatchCount, PatchMinutes }
 import ./rules/sessions { Session }
 import ./rules/settings { Settings }
 
@@ -26,6 +28,14 @@ pub fn store_settings(tab: BrowserTab, chosen: Settings) {
 
 pub fn settings_with(obstacles: Obstacles) -> Settings {
   Settings { ..settings.usual, place: kochi_with(obstacles) }
+}
+
+pub fn with_depth(sun_depth: SunDepth) -> Settings {
+  Settings { ..settings.usual, place: Observatory { ..settings.usual.place, sun_depth } }
+}
+
+pub fn with_pace(patch_count: PatchCount, minutes_each: PatchMinutes) -> Settings {
+  Settings { ..settings.usual, pace: Pace { patch_count, minutes_each } }
 }
 
 // An empty notebook at Kōchi.

@@ -1,14 +1,14 @@
 import json
 import test_tabs { BrowserTab, css, open_tab, wait }
 import ../rules/fixtures { japan, kochi, ridge, sweep }
-import ../rules/observatory { Observatory, SunDepth }
+import ../rules/observatory { Observatory }
 import ../rules/obstacles { Obstacle }
 import ../rules/patches { Patch }
-import ../rules/plan { Pace, PatchCount, PatchMinutes }
+import ../rules/plan { Pace }
 import ../rules/settings { Settings, usual }
 import ../steps {
   are_drawn, are_suggested, choose, count_up_at_dawn, fill_session, open_behind, open_notebook,
-  settings_with, store_settings,
+  settings_with, store_settings, with_depth, with_pace,
 }
 
 with test_tabs
@@ -109,14 +109,6 @@ test "whatever changes once the turns have begun, what's marked is the order tha
   fill_session(tab, "2027-03-02", "03:55", "05:20", "12")
   tab.click("mark what was suggested")
   expect order.size == 9 and are_drawn(tab, "marked", order.map(name => name[..]))
-}
-
-fn with_depth(sun_depth: SunDepth) -> Settings {
-  Settings { ..usual, place: Observatory { ..kochi, sun_depth } }
-}
-
-fn with_pace(patch_count: PatchCount, minutes_each: PatchMinutes) -> Settings {
-  Settings { ..usual, pace: Pace { patch_count, minutes_each } }
 }
 
 test "after a change in mid-morning, a recheck's turn marks the recheck" {

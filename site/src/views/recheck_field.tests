@@ -4,6 +4,7 @@ import ../rules/obstacles { Obstacle }
 import ../rules/patches
 import ../steps {
   are_drawn, choose, fill_session, open_notebook, order, settings_with, store_settings, totals,
+  with_depth, with_pace,
 }
 
 with test_tabs
@@ -262,4 +263,68 @@ test "a later morning's stop isn't called a recheck, though it has the same patc
   expect order(tab)[0] == "03:55 19h +30° Recheck"
   tab.click("Morning after")
   expect order(tab)[0] == "03:54 19h +30°"
+}
+
+// The recheck is chosen in the evening, and the page is opened again at 04:30.
+fn half_way_after(name: Str) -> BrowserTab {
+  evening = open_notebook([])
+  choose(evening, name)
+  evening.close()
+  wait(10h + 30m)
+  open_tab("/")
+}
+
+test "a recheck that has begun stands with its trade, whatever is chosen or cleared next" {
+  set_time_limit(2m)
+
+  tab = half_way_after("19h +10°")
+  (next, changed): (Str?, List<Str>) = each(
+    (some("16h +20°"), ["04:35 16h +20° Recheck", "04:45 19h +30°"]),
+    (none, ["04:45 19h +30°"]),
+    (some("19h +30°"), ["04:35 19h +30° Recheck", "04:45 19h +20°"]),
+  )
+  if next is some(name) { choose(tab, name) } else { tab.click("Clear the recheck") }
+  expected = usual_but(changed + ["03:55 19h +10° Recheck"])
+  expect order(tab) == expected and refusal(tab).is_empty()
+  expect tab.is_visible("Clear the recheck") == (next is not none)
+  tab.reload()
+  expect order(tab) == expected
+}
+
+test "a patch that lost its turn to a recheck can be the next one" {
+  set_time_limit(2m)
+
+  tab = half_way_after("16h +20°")
+  choose(tab, "19h +30°")
+  expect order(tab) == usual_but(["03:55 16h +20° Recheck", "04:35 19h +30° Recheck"])
+}
+
+test "a recheck that a change moved into the past doesn't stand" {
+  set_time_limit(2m)
+
+  tab = open_notebook([])
+  choose(tab, "16h +20°")
+  wait(9h + 50m)
+  store_settings(tab, with_pace(12, 10))
+  expect order(tab)[0] == "03:25 16h +20° Recheck"
+  tab.reload()
+  if each(true, false) { tab.click("Clear the recheck") }
+  choose(tab, "16h +20°")
+  expect order(tab)[0] == "03:25 19h +40°" and order(tab)[3] == "03:55 16h +20° Recheck"
+}
+
+test "after a change, the morning's rechecks are fitted in again, and are gone at dawn" {
+  set_time_limit(2m)
+
+  tab = half_way_after("19h +10°")
+  choose(tab, "16h +20°")
+  store_settings(tab, with_depth(14))
+  expect order(tab).filter(it => it.ends_with("Recheck"))
+    == ["04:00 19h +10° Recheck", "04:40 16h +20° Recheck"]
+
+  // The second hasn't begun, and the first still stands.
+  tab.click("Clear the recheck")
+  expect order(tab).filter(it => it.ends_with("Recheck")) == ["04:00 19h +10° Recheck"]
+  wait(1h)
+  expect not tab.screen().contains("Recheck")
 }
