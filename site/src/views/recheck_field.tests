@@ -1,3 +1,4 @@
+import random
 import test_tabs { BrowserTab, css, open_tab, role, wait }
 import ../rules/fixtures { ridge, sweep }
 import ../rules/obstacles { Obstacle }
@@ -327,4 +328,60 @@ test "after a change, the morning's rechecks are fitted in again, and are gone a
   expect order(tab).filter(it => it.ends_with("Recheck")) == ["04:00 19h +10° Recheck"]
   wait(1h)
   expect not tab.screen().contains("Recheck")
+}
+
+type Step = choose_listed | choose_other | clear | change | reload
+
+// A stop from `order`, without its "Recheck".
+fn bare(stop: Str) -> Text { stop.replace(" Recheck", "") }
+
+fn patch_of(stop: Str) -> Text { "{bare(stop)[6..].utf8_lossy()}" }
+
+fn clock_text(minutes: Int) -> Text { "{(minutes / 60).zero_pad(2)}:{(minutes % 60).zero_pad(2)}" }
+
+test "through a morning of drawn steps, no choice undoes a turn or repeats a patch" {
+  set_time_limit(3m)
+
+  var rng = random.new(each(1, 2, 3, 4))
+  open_notebook([]).close()
+  wait(9h + 45m)
+  tab = open_tab("/")
+  others = ["16h +20°", "17h −20°", "14h −30°", "12h −70°", "19h +30°"]
+  changes = [with_pace(9, 10), with_pace(12, 10), with_pace(6, 10), with_depth(14)]
+
+  // The stops that the page was showing when their turns began.
+  var had = List<Text>(), now = 3 * 60 + 45
+  while now < 5 * 60 + 15 {
+    before = order(tab)
+    step = Step.all[rng.weighted([3.0, 3.0, 2.0, 1.0, 1.0]) else panic("no step")]
+    name = if step == :choose_listed {
+      patch_of(before[rng.below(before.size)])
+    } else {
+      "{others[rng.below(others.size)]}"
+    }
+
+    match step {
+      :choose_listed | :choose_other => choose(tab, name)
+      :clear => if tab.is_visible("Clear the recheck") { tab.click("Clear the recheck") }
+      :change => store_settings(tab, changes[rng.below(changes.size)])
+      :reload => tab.reload()
+    }
+
+    after = order(tab)
+    expect Set.of(after.map(stop => patch_of(stop))).size == after.size
+    if step != :change {
+      expect before.all(stop => after.has(stop) or not had.has(bare(stop)))
+    }
+
+    is_again = step is :choose_listed | :choose_other and had.any(stop => patch_of(stop) == name)
+    if is_again or step == :reload { expect after == before }
+
+    minutes = rng.below(9)
+    wait(1m * minutes)
+    for minute in now + 1..=now + minutes {
+      had.extend(after.filter(it => it.starts_with(clock_text(minute))).map(it => bare(it)))
+    }
+
+    now += minutes
+  }
 }
