@@ -43,7 +43,8 @@ pub fn Order.new(place: Observatory, morning: Morning, pace: Pace, history: Hist
 // `midnight` names the morning that it's for.
 pub data Recheck is Json { patch: Patch, chosen_at: Minute, midnight: Minute }
 
-// The last two differ only while another recheck has moved the patch, or has taken its turn.
+// The last is for a patch that would go back to a turn that has begun, once the recheck that it
+// replaces was gone. That takes a recheck which a change has moved into the past.
 pub type Refusal = no_turn_left | turn_has_begun | usual_turn_has_begun
 
 // Midnight moves with the site, so it's for the morning whose midnight is nearest.
@@ -70,7 +71,7 @@ spec fn is_open_to(chosen: Recheck, turn: Span, usual: Order) -> Bool {
     }
 }
 
-// The usual order, with the patch in it.
+// The order, with the patch in it. `usual` may already have the morning's earlier rechecks.
 pub fn Recheck.fit(self, usual: Order) -> Order {
   // It's still an order for that site, morning and pace, with all that this means.
   claim if succeeds {
@@ -133,7 +134,7 @@ pub fn Recheck.fit(self, usual: Order) -> Order {
       and every stop in usual.stops { result.stops.has(stop) or @chosen_at < stop.span.start }
   }
 
-  if @has_begun_in(usual) { fail Refusal.usual_turn_has_begun }
+  if @has_begun_in(usual) { fail Refusal.turn_has_begun }
   own = usual.stops.first_where(stop => stop.patch == @patch)?.span
   taken =
     usual.turns.first_where(turn => @can_take(turn, own, usual)) else fail Refusal.no_turn_left

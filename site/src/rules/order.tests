@@ -37,11 +37,7 @@ test "a turn has begun from its first minute" {
 
   fifth = usual.stops[4].patch
   expect changes(usual, fifth, chosen_at: japan("2027-03-02 04:34")).is_empty()
-  expect changes(
-    usual,
-    fifth,
-    chosen_at: japan("2027-03-02 04:35"),
-  ) fails Refusal.usual_turn_has_begun
+  expect changes(usual, fifth, chosen_at: japan("2027-03-02 04:35")) fails Refusal.turn_has_begun
 }
 
 // A separate program puts the lowest corner of 21h +20° at 4.3° at 04:55, and at 6.3° at 05:05.
@@ -87,7 +83,7 @@ test "a recheck stays with its morning when the site moves, and is for no other"
 // Tries the patch in each turn, and keeps the first order in which every stop can be swept.
 fn model(usual: Order, patch: Patch, chosen_at: Minute) -> List<Stop> {
   for stop in usual.stops {
-    if stop.patch == patch and stop.span.start <= chosen_at { fail Refusal.usual_turn_has_begun }
+    if stop.patch == patch and stop.span.start <= chosen_at { fail Refusal.turn_has_begun }
   }
 
   for turn in usual.turns.filter(it => it.start > chosen_at) {

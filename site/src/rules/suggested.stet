@@ -1,6 +1,7 @@
 // What the observer was told to sweep. It has to be written down, since an order that's worked out
 // again comes out differently once the log or the settings have changed.
 import json { Json }
+import ./mornings { Morning }
 import ./order { Order }
 import ./patches { Patch }
 import ./spans { Minute, Span, minutes_per_day }
@@ -8,10 +9,26 @@ import ./spans { Minute, Span, minutes_per_day }
 const days_kept = 30
 
 // An empty turn has no patch, but it still ends the one before it.
-pub data Turn is Json { patch: Patch?, span: Span }
+pub data Turn is Json {
+  patch: Patch?,
+  span: Span,
+  // Whether it had already begun when the page came to show it.
+  was_shown_late: Bool = false,
+}
 
-pub fn turns_of(shown: Order) -> List<Turn> {
-  shown.turns.map(span => Turn { patch: shown.patch_at(span), span })
+pub fn turns_of(shown: Order, now: Minute) -> List<Turn> {
+  shown.turns.map(span => Turn {
+    patch: shown.patch_at(span),
+    span,
+    was_shown_late: span.start <= now,
+  })
+}
+
+pub fn Turn.is_in(self, shown: Order) -> Bool { shown.patch_at(@span) == @patch }
+
+// The turns that the observer has had on this morning.
+pub fn had_by(kept: [Turn], morning: Morning, now: Minute) -> List<Turn> {
+  kept.filter(turn => morning.midnight <= turn.span.start <= now and not turn.was_shown_late)
 }
 
 // The turns to keep, now that the page is showing this order. One that has begun is kept whole,
@@ -71,19 +88,22 @@ pub proof fn marks_follow_the_new_order(
   session: Span,
   record: [Turn],
 ) {
-  require record == updated(kept, turns_of(shown), now)
+  require record == updated(kept, turns_of(shown, now), now)
   require any turn in shown.turns { now < turn.start <= session.start }
   claim every patch in patches.all {
     patches_during(record, session).has(patch)
       == any stop in shown.stops { stop.patch == patch and stop.span.overlaps(session) }
   }
 
-  turns = turns_of(shown)
+  turns = turns_of(shown, now)
   prove every a in shown.turns {
     every b in shown.turns { a == b or not a.overlaps(b) }
   }
 
-  prove every stop in shown.stops { turns.has(Turn { patch: stop.patch, span: stop.span }) }
+  prove every stop in shown.stops {
+    turns.has(Turn { patch: stop.patch, span: stop.span, was_shown_late: stop.span.start <= now })
+  }
+
   prove every turn in turns {
     if turn.span.overlaps(session) { record.has(turn) and is_touched(turn, record, session) }
   }

@@ -11,6 +11,7 @@ live has_begun = storage.slot("has-begun", false)
 
 pub live own: List<Session> = @records.all.values()
 pub live is_sample = not @records.is_loading and @own.is_empty() and not @has_begun.value
+pub live is_loading = @records.is_loading
 pub live is_loaded = not @records.is_loading and not @records.is_unavailable
 pub live is_stored = @records.is_saved
 pub live is_incomplete = @records.is_unavailable or not @records.unreadable.is_empty()

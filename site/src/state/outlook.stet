@@ -5,6 +5,7 @@ import ../rules/mornings { Emergence, Morning }
 import ../rules/order { Order, Recheck, Refusal }
 import ../rules/patches { Patch }
 import ../rules/plan { History, Stop }
+import ../rules/rechecks { Rechecks }
 import ../rules/spans { Minute, Span }
 import ../rules/suggested { Turn }
 import ./notebook
@@ -42,14 +43,11 @@ live usual = plan_for(
   History.before(site_clock.next_morning, notebook.shown, @next_emergences),
 )
 
-live saved_recheck = storage.slot<Recheck?>("recheck", none)
-pub live recheck: Recheck? = if_current(@saved_recheck.value)
+live saved_rechecks = storage.slot<Rechecks?>("recheck", none)
+live rechecks = (@saved_rechecks.value else Rechecks {}).on(site_clock.next_morning)
+pub live recheck: Recheck? = @rechecks.chosen
 
-live next_order: Order = if @recheck is some(chosen) {
-  chosen.fit(@usual) catch _ { @usual }
-} else {
-  @usual
-}
+live next_order = @rechecks.fit(@usual)
 
 pub live stops: List<Stop> = if @days_ahead == 0 {
   @next_order.stops
@@ -57,8 +55,7 @@ pub live stops: List<Stop> = if @days_ahead == 0 {
   plan_for(@morning, History.before(@morning, notebook.shown, @emergences)).stops
 }
 
-// A recheck that was accepted can lose its turn later, if the settings or the log change.
-pub live refusal: (Patch, Refusal)? = refusal_of(if_current(@declined)) else refusal_of(@recheck)
+pub live refusal: (Patch, Refusal)? = why_declined() else why_left_out()
 
 // Unless a stop is picked, the page follows the clock, and otherwise shows the sky nearest dawn.
 pub live shown_stop: Stop? = @stops.first_where(stop => @picked == stop)
@@ -70,14 +67,13 @@ pub live shown_time: Minute = @shown_stop?.span.start else @morning.end()
 // The observer didn't ask for this to be saved, so a failure isn't worth a notice.
 live told = storage.slot("suggested", List<Turn>(), shows_notice: false)
 
-live turns = suggested.turns_of(@next_order)
-
 task note_the_order {
-  run while notebook.is_loaded
-  restart on @turns
+  run while not notebook.is_loading
+  restart on @next_order
 
   site_clock.catch_up()
-  (shown, now) = (@turns, site_clock.now)
+  now = site_clock.now
+  shown = suggested.turns_of(@next_order, now)
   @told.change(kept => kept = suggested.updated(kept, shown, now))
 }
 
@@ -109,15 +105,27 @@ fn plan_for(chosen: Morning, history: History) -> Order {
   Order(observer.place, chosen, observer.chosen.pace, history)
 }
 
-fn if_current(chosen: Recheck?) -> Recheck? {
-  if (try chosen).is_for(site_clock.next_morning) { chosen } else { none }
+fn had_by(time: Minute) -> List<Turn> {
+  suggested.had_by(@told.value, site_clock.next_morning, time)
 }
 
-fn refusal_of(choice: Recheck?) -> (Patch, Refusal)? {
-  chosen = try choice
-  if chosen.has_begun_in(@next_order) { return (chosen.patch, :turn_has_begun) }
-  _ = chosen.fit(@usual) catch why { return (chosen.patch, why) }
+fn why_declined() -> (Patch, Refusal)? {
+  choice = try @declined
+  if not choice.is_for(site_clock.next_morning) { return none }
+  _ = @rechecks.choosing(choice, @usual, had_by(choice.chosen_at)) catch why {
+    return (choice.patch, why)
+  }
+
   none
+}
+
+fn why_left_out() -> (Patch, Refusal)? { (try @recheck?.patch, try @rechecks.why_left_out(@usual)) }
+
+// A tab that has just woken may not know the time, or what another tab has chosen.
+fn catch_up() {
+  site_clock.catch_up()
+  @saved_rechecks.read_again()
+  @told.read_again()
 }
 
 // A choice that's refused leaves the order as it was, with any recheck that it had.
@@ -126,10 +134,15 @@ pub fn choose_recheck(patch: Patch) {
   claim never uses notebook.remove
   claim never uses notebook.put_sample_away
 
-  site_clock.catch_up()
-  chosen = Recheck { patch, chosen_at: site_clock.now, midnight: site_clock.next_morning.midnight }
-  @declined = if refusal_of(chosen) is none { none } else { chosen }
-  if @declined is none { @saved_recheck.set(chosen) }
+  catch_up()
+  choice = Recheck { patch, chosen_at: site_clock.now, midnight: site_clock.next_morning.midnight }
+  changed = @rechecks.choosing(choice, @usual, had_by(site_clock.now)) catch _ {
+    @declined = choice
+    return
+  }
+
+  @declined = none
+  @saved_rechecks.set(changed)
 }
 
 pub fn clear_recheck() {
@@ -137,23 +150,25 @@ pub fn clear_recheck() {
   claim never uses notebook.remove
   claim never uses notebook.put_sample_away
 
+  catch_up()
   @declined = none
-  @saved_recheck.set(none)
+  @saved_rechecks.set(@rechecks.cleared(@usual, had_by(site_clock.now)))
 }
 
-pub fn is_recheck(stop: Stop) -> Bool {
-  @days_ahead == 0
-    and @recheck is some(chosen)
-    and stop.patch == chosen.patch
-    and stop.span.start > chosen.chosen_at
+// When the stop was chosen, if it's a recheck.
+fn asked_at(stop: Stop) -> Minute? {
+  if @days_ahead > 0 { return none }
+  @rechecks.all()
+    .last_where(it => it.patch == stop.patch and it.chosen_at < stop.span.start)?.chosen_at
 }
+
+pub fn is_recheck(stop: Stop) -> Bool { asked_at(stop) is not none }
 
 pub fn show(stop: Stop) { @picked = stop }
 
 pub fn is_done(stop: Stop) -> Bool {
   // The sweep that found the smudge may be this morning's, and it isn't the second look.
-  asked_at = if is_recheck(stop) { @recheck?.chosen_at } else { none }
-  @swept.is_swept_after(stop.patch, max(asked_at else @morning.midnight, @morning.midnight))
+  @swept.is_swept_after(stop.patch, max(asked_at(stop) else @morning.midnight, @morning.midnight))
 }
 
 pub fn look_ahead(days: Int) { @days_ahead = max(days, 0) }

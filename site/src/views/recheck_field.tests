@@ -1,6 +1,6 @@
 import random
 import test_tabs { BrowserTab, css, open_tab, role, wait }
-import ../rules/fixtures { ridge, sweep }
+import ../rules/fixtures { japan, ridge, sweep }
 import ../rules/obstacles { Obstacle }
 import ../rules/patches
 import ../steps {
@@ -203,14 +203,14 @@ test "a refusal leaves the recheck that was there, and none gets a second turn" 
   for (name, reason) in [
     ("23h 0°", "No turn is left"),
     ("16h +20°", "its turn has already begun"),
-    ("19h +30°", "its turn in the usual order has already begun"),
+    ("18h 0°", "its turn has already begun"),
   ] {
     choose(tab, name)
     expect refusal(tab)[0].contains(reason) and order(tab) == usual_but(["03:55 16h +20° Recheck"])
   }
 
   tab.click("Clear the recheck")
-  expect refusal(tab).is_empty() and order(tab) == usual_order
+  expect refusal(tab).is_empty() and order(tab) == usual_but(["03:55 16h +20° Recheck"])
 }
 
 test "replacing one whose turn has begun doesn't alter what's marked for that turn" {
@@ -222,7 +222,7 @@ test "replacing one whose turn has begun doesn't alter what's marked for that tu
   wait(10h)
   tab = open_tab("/")
   choose(tab, "17h −20°")
-  expect order(tab) == usual_but(["04:05 17h −20° Recheck"])
+  expect order(tab) == usual_but(["03:55 16h +20° Recheck", "04:05 17h −20° Recheck"])
   wait(15m)
   tab.click("Log a session")
   fill_session(tab, "2027-03-02", "03:55", "04:15", "12")
@@ -328,6 +328,63 @@ test "after a change, the morning's rechecks are fitted in again, and are gone a
   expect order(tab).filter(it => it.ends_with("Recheck")) == ["04:00 19h +10° Recheck"]
   wait(1h)
   expect not tab.screen().contains("Recheck")
+}
+
+test "one that was moved into the past stands once the other half of its trade has begun" {
+  set_time_limit(2m)
+
+  tab = open_notebook([])
+  choose(tab, "19h +10°")
+  wait(9h + 50m)
+  store_settings(tab, with_pace(12, 10))
+  traded = order(tab)
+  expect traded[1] == "03:35 19h +10° Recheck"
+
+  // Until then it would be replaced, which puts the other patch back in the past.
+  choose(tab, patch_of(traded[8]))
+  expect refusal(tab)[0].ends_with("its turn in the usual order has already begun.")
+  wait(55m)
+  tab.click("Clear the recheck")
+  expect order(tab) == traded
+}
+
+test "a recheck that has had its turn stands, wherever a change then puts it" {
+  set_time_limit(2m)
+
+  tab = half_way_after("16h +20°")
+  (count, expected) = each((12, "03:25 16h +20° Recheck"), (3, "04:55 16h +20° Recheck"))
+  store_settings(tab, with_pace(count, 10))
+  tab.click("Clear the recheck")
+  expect order(tab)[0] == expected
+}
+
+test "a patch that has had its turn is refused, though a change has taken it out of the order" {
+  set_time_limit(2m)
+
+  tab = half_way_after("16h +20°")
+  store_settings(tab, with_pace(3, 10))
+  before = order(tab)
+  expect not before.any(it => it.contains("18h +10°"))
+  choose(tab, "18h +10°")
+  expect refusal(tab) == ["18h +10° can't be rechecked, since its turn has already begun."]
+  expect order(tab) == before
+}
+
+test "a recheck that an earlier version saved stands, even for a tab that slept through it" {
+  set_time_limit(2m)
+
+  tab = open_notebook([])
+  wait(10h + 30m)
+  (patch, start) = (`{"hour":19,"band":10}`, japan("2027-03-02 03:55"))
+  saved = [
+    ("recheck", "\{\"patch\":{patch},\"chosen_at\":{start - 595},\"midnight\":{start - 217}}"),
+    ("suggested", "[\{\"patch\":{patch},\"span\":\{\"start\":{start},\"end\":{start + 10}}}]"),
+  ]
+  for (key, text) in saved { tab.store(:local, key, text, is_heard: false) }
+  if each(true, false) { tab.reload() }
+  choose(tab, "16h +20°")
+  expect order(tab)
+    == usual_but(["03:55 19h +10° Recheck", "04:35 16h +20° Recheck", "04:45 19h +30°"])
 }
 
 type Step = choose_listed | choose_other | clear | change | reload
