@@ -3,7 +3,7 @@ import json
 import test_tabs { BrowserTab, css, open_tab, role }
 import ./rules/backup { Backup }
 import ./rules/fixtures { kochi_with }
-import ./rules/observatory { Observatory, SunDepth }
+import ./rules/observatory { Horizon, Observatory, SunDepth }
 import ./rules/obstacles { Obstacles }
 import ./rules/plan { Pace, PatchCount, PatchMinutes }
 import ./rules/sessions { Session }
@@ -32,6 +32,10 @@ pub fn settings_with(obstacles: Obstacles) -> Settings {
 
 pub fn with_depth(sun_depth: SunDepth) -> Settings {
   Settings { ..settings.usual, place: Observatory { ..settings.usual.place, sun_depth } }
+}
+
+pub fn with_horizon(horizon: Horizon) -> Settings {
+  Settings { ..settings.usual, place: Observatory { ..settings.usual.place, horizon } }
 }
 
 pub fn with_pace(patch_count: PatchCount, minutes_each: PatchMinutes) -> Settings {

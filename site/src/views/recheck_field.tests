@@ -5,7 +5,7 @@ import ../rules/obstacles { Obstacle }
 import ../rules/patches
 import ../steps {
   are_drawn, choose, fill_session, open_notebook, order, settings_with, store_settings, totals,
-  with_depth, with_pace,
+  with_depth, with_horizon, with_pace,
 }
 
 with test_tabs
@@ -237,6 +237,25 @@ test "an obstacle that's added later takes the recheck out, and the page says so
   expect refusal(tab) == no_turn_for("14h −30°") and not order(tab).any(it => it.contains("14h"))
   store_settings(tab, settings_with([]))
   expect refusal(tab).is_empty() and order(tab) == usual_but(["03:55 14h −30° Recheck"])
+}
+
+test "the page says that the recheck has dropped out, whatever was refused before or since" {
+  set_time_limit(2m)
+
+  (name, changed) = each(
+    ("17h −20°", with_horizon(35)),
+    ("16h +20°", settings_with([Obstacle { ..ridge, from: 90, to: 200, height: 80 }])),
+  )
+  tab = open_notebook([])
+  choose(tab, name)
+  choose(tab, "12h −70°")
+  store_settings(tab, changed)
+  expect not order(tab).any(it => it.contains(name))
+  expect refusal(tab) == no_turn_for(name) + no_turn_for("12h −70°")
+  choose(tab, "23h 0°")
+  expect refusal(tab) == no_turn_for(name) + no_turn_for("23h 0°")
+  choose(tab, name)
+  expect refusal(tab) == no_turn_for(name)
 }
 
 test "two tabs have one recheck between them" {
