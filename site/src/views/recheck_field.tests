@@ -415,7 +415,7 @@ fn patch_of(stop: Str) -> Text { "{bare(stop)[6..].utf8_lossy()}" }
 
 fn clock_text(minutes: Int) -> Text { "{(minutes / 60).zero_pad(2)}:{(minutes % 60).zero_pad(2)}" }
 
-test "through a morning of drawn steps, no choice undoes a turn or repeats a patch" {
+test "through a morning of drawn steps, no turn is undone or repeated, and no recheck is lost" {
   set_time_limit(3m)
 
   var rng = random.new(each(1, 2, 3, 4))
@@ -423,7 +423,9 @@ test "through a morning of drawn steps, no choice undoes a turn or repeats a pat
   wait(9h + 45m)
   tab = open_tab("/")
   others = ["16h +20°", "17h −20°", "14h −30°", "12h −70°", "19h +30°"]
-  changes = [with_pace(9, 10), with_pace(12, 10), with_pace(6, 10), with_depth(14)]
+  changes = [
+    with_pace(9, 10), with_pace(12, 10), with_pace(6, 10), with_depth(14), with_horizon(35),
+  ]
 
   // The stops that the page was showing when their turns began.
   var had = List<Text>(), now = 3 * 60 + 45
@@ -451,6 +453,12 @@ test "through a morning of drawn steps, no choice undoes a turn or repeats a pat
 
     is_again = step is :choose_listed | :choose_other and had.any(stop => patch_of(stop) == name)
     if is_again or step == :reload { expect after == before }
+
+    // The recheck that's shown as chosen is in the order, or the page says why not.
+    for chosen in tab.texts(css(".recheck .chosen strong")) {
+      expect after.any(stop => stop.ends_with(" {chosen} Recheck"))
+        or refusal(tab).any(warning => warning.contains(chosen))
+    }
 
     minutes = rng.below(9)
     wait(1m * minutes)
