@@ -55,7 +55,11 @@ pub live stops: List<Stop> = if @days_ahead == 0 {
   plan_for(@morning, History.before(@morning, notebook.shown, @emergences)).stops
 }
 
-pub live refusal: (Patch, Refusal)? = why_declined() else why_left_out()
+// Why the chosen recheck isn't in the order, and why the latest choice was refused.
+pub live refusals: List<(Patch, Refusal)> = {
+  (left_out, refused) = (why_left_out(), why_declined())
+  [left_out, if refused == left_out { none } else { refused }].filter_map(it => it)
+}
 
 // Unless a stop is picked, the page follows the clock, and otherwise shows the sky nearest dawn.
 pub live shown_stop: Stop? = @stops.first_where(stop => @picked == stop)

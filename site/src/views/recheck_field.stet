@@ -28,7 +28,7 @@ pub view RecheckField() {
     >
       view row(patch) { {patch.name()} }
     </Combobox>
-    if outlook.refusal is some((patch, why)) {
+    for (patch, why) in outlook.refusals key "{patch.name()} {why.name}" {
       <p class="warning" role="alert">{explanation(patch.name(), why)}</p>
     }
     if outlook.recheck is some(chosen) {
