@@ -161,7 +161,7 @@ pub fn Recheck.fit(self, usual: Order) -> Order {
     }
   }
 
-  Order { ..usual, stops }
+  Order { ..copy usual, stops }
 }
 
 fn Recheck.can_take(self, turn: Span, own: Span?, usual: Order) -> Bool {
