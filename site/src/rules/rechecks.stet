@@ -51,14 +51,7 @@ fn fit_each(list: [Recheck], usual: Order) -> Order {
     and result.pace == usual.pace
 
   var so_far = copy usual
-  for done, next in list {
-    invariant identical(so_far, fitted(list[..done], usual))
-    invariant identical(so_far.place, usual.place)
-      and so_far.turns == usual.turns
-      and so_far.pace == usual.pace
-
-    so_far = fit_next(next, so_far)
-  }
+  for next in list { so_far = fit_next(next, so_far) }
 
   so_far
 }

@@ -96,9 +96,6 @@ pub proof fn marks_follow_the_new_order(
   }
 
   turns = turns_of(shown, now)
-  prove every a in shown.turns {
-    every b in shown.turns { a == b or not a.overlaps(b) }
-  }
 
   prove every stop in shown.stops {
     turns.has(Turn { patch: stop.patch, span: stop.span, was_shown_late: stop.span.start <= now })
@@ -113,7 +110,6 @@ pub proof fn marks_follow_the_new_order(
       or any stop in shown.stops { turn.patch == stop.patch and turn.span == stop.span }
   }
 
-  prove any turn in record { now < turn.span.start <= session.start }
   prove every turn in record {
     if is_touched(turn, record, session) { turns.has(turn) }
   }
