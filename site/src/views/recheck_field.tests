@@ -3,6 +3,7 @@ import test_tabs { BrowserTab, css, open_tab, role, wait }
 import ../rules/fixtures { japan, ridge, sweep }
 import ../rules/obstacles { Obstacle }
 import ../rules/patches
+import ../rules/settings { Settings }
 import ../steps {
   are_drawn, choose, fill_session, open_notebook, order, settings_with, store_settings, totals,
   with_depth, with_horizon, with_pace,
@@ -404,6 +405,40 @@ test "a recheck that an earlier version saved stands, even for a tab that slept 
   choose(tab, "16h +20°")
   expect order(tab)
     == usual_but(["03:55 19h +10° Recheck", "04:35 16h +20° Recheck", "04:45 19h +30°"])
+}
+
+test "a recheck stands on a device that's too full to keep it" {
+  set_time_limit(2m)
+
+  open_notebook([]).close()
+  wait(9h + 50m)
+  tab = open_tab("/")
+  tab.set_storage_full(true)
+  choose(tab, "19h +10°")
+  wait(10m)
+  tab.click("Clear the recheck")
+  expect order(tab) == usual_but(["03:55 19h +10° Recheck", "04:45 19h +30°"])
+}
+
+test "each of 24 turns can be a recheck, among 36 obstacles" {
+  set_time_limit(3m)
+
+  trees =
+    List.filled_by(36, i => Obstacle { name: "Tree", from: 10 * i, to: 10 * i + 6, height: 8 })
+  evening = open_notebook([])
+  store_settings(evening, Settings { ..settings_with(trees), pace: with_pace(24, 2).pace })
+  evening.close()
+  wait(10h + 36m)
+  tab = open_tab("/")
+  names = List.filled_by(24, i => patches.at(13 + i % 4, 9 + i / 4).name())
+  for name in names {
+    choose(tab, name)
+    wait(if name == names[23] { 1m } else { 2m })
+  }
+
+  tab.reload()
+  expect order(tab)
+    == List.filled_by(24, i => "{clock_text(4 * 60 + 37 + 2 * i)} {names[i]} Recheck")
 }
 
 type Step = choose_listed | choose_other | clear | change | reload
