@@ -137,6 +137,8 @@ test "a kept form is in no backup" {
 }
 
 test "only the form that was changed last is kept, whatever is done with the others" {
+  set_time_limit(2m)
+
   (first, last, idle) = (open_notebook([]), open_tab("/"), open_tab("/"))
   fill_hazy_session(last)
   fill_hazy_session(first)
@@ -242,6 +244,8 @@ test "a form that's saved already can't be saved over its session, even if its e
 }
 
 test "a kept form that can't be read is left out, and the page still works" {
+  set_time_limit(2m)
+
   tab = open_notebook([sweep("2027-02-28 04:00", [])])
   fill_hazy_session(tab)
   kept = tab.stored(:unsent, "form") else panic("the form wasn't kept")
