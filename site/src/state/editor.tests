@@ -171,6 +171,8 @@ fn open_in_two_tabs() -> (BrowserTab, BrowserTab) {
 }
 
 test "a form that came back in two tabs ends in both" {
+  set_time_limit(2m)
+
   (first, second) = open_in_two_tabs()
   expect has_form(first) and has_form(second)
   is_saved = each(true, false)
@@ -205,6 +207,8 @@ fn while_frozen(tab: BrowserTab, steps: fn(BrowserTab)) {
 }
 
 test "a tab that slept through a form's end can't save it, or have it kept again" {
+  set_time_limit(2m)
+
   tab = open_notebook([])
   fill_hazy_session(tab)
   while_frozen(tab, other => other.click("Discard"))

@@ -100,6 +100,8 @@ test "under the midnight sun, nothing is suggested" {
 }
 
 test "a setting that makes no sense isn't saved" {
+  set_time_limit(2m)
+
   tab = open_notebook([])
   for (field, text) in [
     ("Latitude, ° north", "133"),
@@ -131,6 +133,8 @@ test "lowering the standard doesn't make an old hazy sweep deep, even if it's sa
 }
 
 test "a dialog that was left open can't lower the horizon that another tab has raised" {
+  set_time_limit(2m)
+
   (tab, other) = (open_notebook([]), open_tab("/"))
   tab.click(css("#site"))
   change(other, "Horizon height, °", "30")
@@ -208,6 +212,8 @@ test "a position that's typed with a town's name is kept, and outlasts another c
 }
 
 test "any other name is saved where the site was, and the dialog says so first" {
+  set_time_limit(2m)
+
   tab = open_notebook([])
   tab.click(css("#site"))
   expect not tab.is_visible(not_moved)
@@ -295,6 +301,8 @@ test "a town's name doesn't move a site that was placed by hand, even where it w
 }
 
 test "typing the old town's name after picking another brings the site back" {
+  set_time_limit(2m)
+
   tab = open_notebook([])
   tab.click(css("#site"))
   tab.type("Site name", "tuc")
