@@ -1,9 +1,9 @@
 // A test's clock starts at 18:00 in Japan, on Monday 1 March 2027.
 import json
-import test_tabs { css, open_tab, wait }
+import test_tabs { css, open_tab }
 import ./rules/fixtures { ridge }
 import ./rules/settings { Settings, usual }
-import ./steps { open_notebook, settings_with, store_settings }
+import ./steps { open_notebook, settings_with, store_settings, wait_until }
 
 with test_tabs
 
@@ -21,9 +21,9 @@ test "the page opens on the next dawn, and can look ahead" {
 
 test "a page that's left open moves on at dawn, and not at midnight" {
   tab = open_tab("/")
-  wait(11h)
+  wait_until("05:00")
   expect tab.texts(css(".morning h2")) == ["Tuesday, Mar 2"]
-  wait(30m)
+  wait_until("05:30")
   expect tab.texts(css(".morning h2")) == ["Wednesday, Mar 3"]
 }
 

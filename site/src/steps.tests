@@ -1,8 +1,8 @@
 // Steps that the page tests share. Their clock starts at 18:00 in Japan, on Monday 1 March 2027.
 import json
-import test_tabs { BrowserTab, css, open_tab, role }
+import test_tabs { BrowserTab, css, open_tab, role, wait }
 import ./rules/backup { Backup }
-import ./rules/fixtures { kochi_with }
+import ./rules/fixtures { japan, kochi_with }
 import ./rules/observatory { Horizon, Observatory, SunDepth }
 import ./rules/obstacles { Obstacles }
 import ./rules/plan { Pace, PatchCount, PatchMinutes }
@@ -19,6 +19,13 @@ pub fn open_notebook(log: [Session], browser: Str = "tab") -> BrowserTab {
 
   tab.reload()
   tab
+}
+
+// Lets time pass until the clocks in Japan show this time.
+pub fn wait_until(time: Str, date: Str = "2027-03-02") {
+  minutes = japan("{date} {time}") - Clock.now().ms() / 60_000
+  if minutes < 0 { panic("that time has passed") }
+  wait(1m * minutes)
 }
 
 // The page hears this as a change that was made in another tab.

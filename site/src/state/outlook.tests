@@ -8,7 +8,7 @@ import ../rules/plan { Pace }
 import ../rules/settings { Settings, usual }
 import ../steps {
   are_drawn, are_suggested, choose, count_up_at_dawn, fill_session, open_behind, open_notebook,
-  settings_with, store_settings, with_depth, with_pace,
+  settings_with, store_settings, wait_until, with_depth, with_pace,
 }
 
 with test_tabs
@@ -66,7 +66,7 @@ test "what's marked as suggested after dawn is the order that was shown before i
 
   tab = open_at(valley)
   order = tab.texts(css(".plan li strong"))
-  wait(12h)
+  wait_until("06:00")
   tab.click("Log a session")
   fill_session(tab, "2027-03-02", "03:51", "05:01", "12")
   tab.click("mark what was suggested")
@@ -97,8 +97,8 @@ test "whatever changes once the turns have begun, what's marked is the order tha
   order = evening.texts(css(".plan li strong"))
   evening.close()
 
-  // It's 05:20, in the last turn, or else 06:00, after dawn.
-  wait(each(11h + 20m, 12h))
+  // It's in the last turn, or else after dawn.
+  wait_until(each("05:20", "06:00"))
   tab = open_tab("/")
   make(
     tab,
@@ -115,11 +115,11 @@ test "after a change in mid-morning, a recheck's turn marks the recheck" {
   set_time_limit(2m)
 
   tab = open_notebook([])
-  wait(10h + 27m)
+  wait_until("04:27")
   store_settings(tab, with_depth(14))
   choose(tab, "16h +20°")
   expect steps.order(tab).has("04:30 16h +20° Recheck")
-  wait(73m)
+  wait_until("05:40")
   expect are_suggested(tab, "04:30", "04:40", ["16h +20°"])
   expect are_suggested(tab, "04:15", "04:30", ["18h −10°", "18h 0°"])
 }
@@ -130,10 +130,10 @@ test "a long turn that had begun gives way to the first turn of a quicker pace" 
   tab = open_notebook([])
   store_settings(tab, with_pace(3, 30))
   expect steps.order(tab).has("04:25 19h +10°")
-  wait(10h + 27m)
+  wait_until("04:27")
   store_settings(tab, with_pace(9, 10))
   expect steps.order(tab).has("04:35 19h +20°")
-  wait(73m)
+  wait_until("05:40")
   expect are_suggested(tab, "04:35", "04:45", ["19h +20°"])
   expect are_suggested(tab, "04:25", "04:35", ["19h +10°"])
 }
@@ -151,11 +151,10 @@ test "a session that's logged while looking ahead changes what's marked for the 
   evening.click("Save session")
   evening.close()
 
-  late = each(0m, 15m)
-  wait(9h + 55m + late)
+  wait_until(each("03:55", "04:10"))
   tab = open_tab("/")
   expect steps.order(tab)[0] == "03:55 18h +20°"
-  wait(105m - late)
+  wait_until("05:40")
   expect are_suggested(tab, "03:55", "05:25", [
     "18h +20°", "18h +10°", "18h −10°", "18h 0°", "19h +20°", "19h +10°", "19h 0°", "19h −20°",
     "20h 0°",
@@ -172,7 +171,7 @@ test "whatever changes, and whenever, looking ahead makes no difference to what'
   ahead.click("Morning after")
 
   // From 04:00, the changes fall all through the morning, and the last is after dawn.
-  wait(each(0h, 10h))
+  if each(false, true) { wait_until("04:00") }
   for change in Change.all {
     before = plain.stored(:local, "suggested")
     for tab in [plain, ahead] { make(tab, change, order) }
@@ -186,12 +185,12 @@ test "an order that's first seen half way through is the log's own, and outlasts
   set_time_limit(2m)
 
   open_notebook([sweep("2027-02-28 04:00", patches.all.filter(it => it.hour == 19))]).close()
-  wait(34h + 30m)
+  wait_until("04:30", date: "2027-03-03")
   night = open_tab("/")
   order = night.texts(css(".plan li strong"))
   night.click("Morning after")
   night.close()
-  wait(1h)
+  wait_until("05:30", date: "2027-03-03")
   tab = open_tab("/")
   tab.click("Log a session")
   tab.click("mark what was suggested")

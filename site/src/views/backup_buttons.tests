@@ -1,4 +1,4 @@
-import test_tabs { css, open_tab, wait }
+import test_tabs { css, open_tab }
 import ../rules/fixtures { ridge, sweep }
 import ../rules/obstacles { Obstacle }
 import ../rules/observatory { Observatory }
@@ -6,7 +6,7 @@ import ../rules/plan { Pace }
 import ../rules/settings { Settings }
 import ../steps {
   are_drawn, choose_file, mark_by_keys, open_notebook, restore_sessions, settings_with,
-  store_settings, stored_session, totals,
+  store_settings, stored_session, totals, wait_until,
 }
 import ../rules/sessions { Session }
 import ../rules/spans { Span }
@@ -40,8 +40,8 @@ test "the page says when I last backed up in this browser, and a restore doesn't
   file = home.downloads()[0].body
   home.close()
 
-  // It's now 06:00 on 2 March in Japan, and still 1 March in UTC, which is the browser's zone.
-  wait(12h)
+  // It's then 2 March in Japan, and still 1 March in UTC, which is the browser's zone.
+  wait_until("06:00")
   tab = open_tab("/")
   choose_file(tab, file)
   expect tab.texts(status) == ["Last backed up Mar 1, 2027"]

@@ -1,4 +1,4 @@
-import test_tabs { css, open_tab, wait }
+import test_tabs { css, open_tab }
 import ../drawing/filling { Filling }
 import ../drawing/shapes { Point }
 import ../rules/fixtures { ridge, sweep }
@@ -7,7 +7,7 @@ import ../rules/patches
 import ../rules/sessions { Session }
 import ../steps {
   are_drawn, fill_session, mark_by_keys, open_behind, open_notebook, settings_with, spot,
-  store_settings,
+  store_settings, wait_until,
 }
 
 with test_tabs
@@ -37,7 +37,7 @@ test "during the session the plan follows the clock, and ticks off what's logged
 
   tab = open_notebook([all_but_three()])
   order = tab.texts(css(".plan li strong"))
-  wait(11h + 13m)
+  wait_until("05:13")
   expect tab.texts(css(".plan [aria-pressed=true] .when")) == ["05:05"]
   mark_by_keys(tab)
   (faintest, ticks) = each(("12", 1), ("9", 0))
@@ -60,7 +60,7 @@ test "after dawn, the part of the plan that was followed can be marked in one cl
   set_time_limit(2m)
 
   tab = open_notebook([all_but_three()])
-  wait(12h)
+  wait_until("06:00")
   tab.click("Log a session")
   fill_session(tab, "2027-03-02", "01:00", "02:00", "12")
   tab.click("mark what was suggested")
@@ -76,7 +76,7 @@ test "a first order that was followed from the sample is the one that's marked" 
   evening = open_tab("/")
   order = evening.texts(css(".plan li strong"))
   evening.close()
-  wait(12h)
+  wait_until("06:00")
   tab = open_tab("/")
   tab.click("Log a session")
   tab.click("mark what was suggested")

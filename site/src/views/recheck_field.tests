@@ -6,7 +6,7 @@ import ../rules/patches
 import ../rules/settings { Settings }
 import ../steps {
   are_drawn, choose, fill_session, open_notebook, order, settings_with, store_settings, totals,
-  with_depth, with_horizon, with_pace,
+  wait_until, with_depth, with_horizon, with_pace,
 }
 
 with test_tabs
@@ -70,7 +70,7 @@ test "the choice outlasts a reload, and no later morning has it" {
   expect order(tab)[0] == "03:55 16h +20° Recheck" and tab.is_visible("Patch to recheck")
 
   tab.close()
-  wait(12h)
+  wait_until("06:00")
   later = open_tab("/")
   expect order(later) == ahead and not later.is_visible("Clear the recheck")
 }
@@ -79,10 +79,10 @@ test "chosen during the morning, it takes the next turn, keeps it, and is marked
   set_time_limit(2m)
 
   tab = open_notebook([])
-  wait(10h + 30m)
+  wait_until("04:30")
   choose(tab, "16h +20°")
   expect order(tab) == usual_but(["04:35 16h +20° Recheck"])
-  wait(20m)
+  wait_until("04:50")
   tab.reload()
   expect order(tab) == usual_but(["04:35 16h +20° Recheck"])
   tab.click("Log a session")
@@ -149,11 +149,11 @@ test "only a sweep since it was chosen ticks it off" {
   set_time_limit(2m)
 
   open_notebook([sweep("2027-03-02 02:00", [patches.at(16, 11)])]).close()
-  wait(9h + 30m)
+  wait_until("03:30")
   tab = open_tab("/")
   choose(tab, "16h +20°")
   expect order(tab)[0] == "03:55 16h +20° Recheck" and tab.count(css(".plan .order svg")) == 0
-  wait(36m)
+  wait_until("04:06")
   tab.click("Log a session")
   fill_session(tab, "2027-03-02", "03:55", "04:05", "12")
   tab.click("mark what was suggested")
@@ -171,11 +171,11 @@ test "in the last turn none is left, and the page says so until dawn" {
   set_time_limit(2m)
 
   open_notebook([]).close()
-  wait(11h + 20m)
+  wait_until("05:20")
   tab = open_tab("/")
   choose(tab, "16h +20°")
   expect refusal(tab) == no_turn_for("16h +20°") and order(tab) == usual_order
-  wait(5m)
+  wait_until("05:25")
   expect refusal(tab).is_empty() and not tab.screen().contains("Recheck")
 }
 
@@ -183,7 +183,7 @@ test "a patch whose turn has begun is refused, until another is chosen" {
   set_time_limit(2m)
 
   open_notebook([]).close()
-  wait(10h + 30m)
+  wait_until("04:30")
   tab = open_tab("/")
   choose(tab, "18h +10°")
   expect refusal(tab) == ["18h +10° can't be rechecked, since its turn has already begun."]
@@ -199,7 +199,7 @@ test "a refusal leaves the recheck that was there, and none gets a second turn" 
   evening = open_notebook([])
   choose(evening, "16h +20°")
   evening.close()
-  wait(10h + 30m)
+  wait_until("04:30")
   tab = open_tab("/")
   for (name, reason) in [
     ("23h 0°", "No turn is left"),
@@ -220,11 +220,11 @@ test "replacing one whose turn has begun doesn't alter what's marked for that tu
   evening = open_notebook([])
   choose(evening, "16h +20°")
   evening.close()
-  wait(10h)
+  wait_until("04:00")
   tab = open_tab("/")
   choose(tab, "17h −20°")
   expect order(tab) == usual_but(["03:55 16h +20° Recheck", "04:05 17h −20° Recheck"])
-  wait(15m)
+  wait_until("04:15")
   tab.click("Log a session")
   fill_session(tab, "2027-03-02", "03:55", "04:15", "12")
   tab.click("mark what was suggested")
@@ -291,7 +291,7 @@ fn half_way_after(name: Str) -> BrowserTab {
   evening = open_notebook([])
   choose(evening, name)
   evening.close()
-  wait(10h + 30m)
+  wait_until("04:30")
   open_tab("/")
 }
 
@@ -325,7 +325,7 @@ test "a recheck that a change moved into the past doesn't stand" {
 
   tab = open_notebook([])
   choose(tab, "16h +20°")
-  wait(9h + 50m)
+  wait_until("03:50")
   store_settings(tab, with_pace(12, 10))
   expect order(tab)[0] == "03:25 16h +20° Recheck"
   tab.reload()
@@ -346,7 +346,7 @@ test "after a change, the morning's rechecks are fitted in again, and are gone a
   // The second hasn't begun, and the first still stands.
   tab.click("Clear the recheck")
   expect order(tab).filter(it => it.ends_with("Recheck")) == ["04:00 19h +10° Recheck"]
-  wait(1h)
+  wait_until("05:30")
   expect not tab.screen().contains("Recheck")
 }
 
@@ -355,7 +355,7 @@ test "one that was moved into the past stands once the other half of its trade h
 
   tab = open_notebook([])
   choose(tab, "19h +10°")
-  wait(9h + 50m)
+  wait_until("03:50")
   store_settings(tab, with_pace(12, 10))
   traded = order(tab)
   expect traded[1] == "03:35 19h +10° Recheck"
@@ -363,7 +363,7 @@ test "one that was moved into the past stands once the other half of its trade h
   // Until then it would be replaced, which puts the other patch back in the past.
   choose(tab, patch_of(traded[8]))
   expect refusal(tab)[0].ends_with("its turn in the usual order has already begun.")
-  wait(55m)
+  wait_until("04:45")
   tab.click("Clear the recheck")
   expect order(tab) == traded
 }
@@ -394,7 +394,7 @@ test "a recheck that an earlier version saved stands, even for a tab that slept 
   set_time_limit(2m)
 
   tab = open_notebook([])
-  wait(10h + 30m)
+  wait_until("04:30")
   (patch, start) = (`{"hour":19,"band":10}`, japan("2027-03-02 03:55"))
   saved = [
     ("recheck", "\{\"patch\":{patch},\"chosen_at\":{start - 595},\"midnight\":{start - 217}}"),
@@ -411,11 +411,11 @@ test "a recheck stands on a device that's too full to keep it" {
   set_time_limit(2m)
 
   open_notebook([]).close()
-  wait(9h + 50m)
+  wait_until("03:50")
   tab = open_tab("/")
   tab.set_storage_full(true)
   choose(tab, "19h +10°")
-  wait(10m)
+  wait_until("04:00")
   tab.click("Clear the recheck")
   expect order(tab) == usual_but(["03:55 19h +10° Recheck", "04:45 19h +30°"])
 }
@@ -428,7 +428,7 @@ test "each of 24 turns can be a recheck, among 36 obstacles" {
   evening = open_notebook([])
   store_settings(evening, Settings { ..settings_with(trees), pace: with_pace(24, 2).pace })
   evening.close()
-  wait(10h + 36m)
+  wait_until("04:36")
   tab = open_tab("/")
   names = List.filled_by(24, i => patches.at(13 + i % 4, 9 + i / 4).name())
   for name in names {
@@ -455,7 +455,7 @@ test "through a morning of drawn steps, no turn is undone or repeated, and no re
 
   var rng = random.new(each(1, 2, 3, 4))
   open_notebook([]).close()
-  wait(9h + 45m)
+  wait_until("03:45")
   tab = open_tab("/")
   others = ["16h +20°", "17h −20°", "14h −30°", "12h −70°", "19h +30°"]
   changes = [

@@ -1,10 +1,10 @@
-import test_tabs { css, open_tab, wait }
+import test_tabs { css, open_tab }
 import ../rules/fixtures { ridge, sweep }
 import ../rules/plan { Pace }
 import ../rules/settings { Settings, usual }
 import ../steps {
   are_drawn, count_up_at_dawn, drag, fill_session, mark_by_keys, open_notebook, settings_with, spot,
-  store_settings, totals,
+  store_settings, totals, wait_until,
 }
 
 with test_tabs
@@ -155,7 +155,7 @@ test "at any pace, the form opens after dawn on the times that the order took" {
   store_settings(evening, Settings { ..usual, pace: Pace { patch_count, minutes_each } })
   first_turn = evening.texts(css(".plan .when"))[0]
   evening.close()
-  wait(12h)
+  wait_until("06:00")
   tab = open_tab("/")
   tab.click("Log a session")
   expect ["Date it began", "From", "To"].map(field => tab.value(field))
