@@ -1,8 +1,4 @@
-import ./fixtures { japan, sweep }
-
-const vega = patches.at(18, 12)
-const altair = patches.at(19, 9)
-const deneb = patches.at(20, 13)
+import ./fixtures { altair, deneb, japan, sweep, vega }
 
 fn on_march_2(log: [Session]) -> Coverage { Coverage(log, japan("2027-03-02 05:00")) }
 

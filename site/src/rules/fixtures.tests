@@ -2,12 +2,33 @@ import time
 import ./observatory { Observatory }
 import ./obstacles { Obstacle, Obstacles }
 import ./patches { Patch }
+import ./plan { Pace }
 import ./sessions { Magnitude, Session }
 import ./spans { Minute, Span }
 
 pub const kochi = Observatory { latitude: 33.56, longitude: 133.53, horizon: 5, sun_depth: 15 }
 
+pub const usual_pace = Pace { patch_count: 9, minutes_each: 10 }
+
+// The patches that these stars are in.
+pub const vega = patches.at(18, 12)
+pub const altair = patches.at(19, 9)
+pub const deneb = patches.at(20, 13)
+
 pub const ridge = Obstacle { name: "Ridge", from: 20, to: 80, height: 20 }
+
+// It runs through north, and leaves only a gap in the east.
+pub const house = Obstacle { name: "House", from: 125, to: 70, height: 90 }
+
+// As many obstacles as a site can have, all round it. Each is `rise` degrees taller than the last.
+pub fn ring_of_trees(rise: Int) -> Obstacles {
+  List.filled_by(36, i => Obstacle {
+    name: "Tree",
+    from: 10 * i,
+    to: 10 * i + 6,
+    height: 8 + rise * i,
+  })
+}
 
 pub fn kochi_with(obstacles: Obstacles) -> Observatory { Observatory { ..kochi, obstacles } }
 
@@ -30,4 +51,9 @@ pub fn sweep(from: Str, swept: [Patch], faintest: Magnitude = 11.5) -> Session {
     had_haze: false,
     notes: "",
   }
+}
+
+// It covers five of the nine patches that an empty log gets on 2 March, so it changes that order.
+pub fn sweep_of_19h() -> Session {
+  sweep("2027-02-28 04:00", patches.all.filter(it => it.hour == 19))
 }

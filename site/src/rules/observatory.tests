@@ -1,4 +1,4 @@
-import ./fixtures { japan, kochi, kochi_with, ridge }
+import ./fixtures { japan, kochi, kochi_with, ridge, vega }
 import ./skyline_model
 
 test "the Sun rises in Tokyo at 06:51 on New Year's Day" {
@@ -11,7 +11,6 @@ test "the Sun rises in Tokyo at 06:51 on New Year's Day" {
 
 test "on a March morning Vega's patch is up and rising, and Orion's has set" {
   morning = japan("2027-03-02 05:00")
-  vega = patches.at(18, 12)
   expect kochi.is_dark(morning) and kochi.is_up(vega, morning) and kochi.is_rising(vega, morning)
   expect not kochi.is_up(patches.at(5, 9), morning)
 }

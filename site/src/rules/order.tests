@@ -1,7 +1,5 @@
-import ./fixtures { japan, kochi, kochi_with }
+import ./fixtures { japan, kochi, kochi_with, usual_pace }
 import ./obstacles { Obstacle }
-
-const usual_pace = Pace { patch_count: 9, minutes_each: 10 }
 
 // Each patch crosses this gap in an hour or two, and none is left for the first turn of 3 March.
 const courtyard = kochi_with([Obstacle { name: "Wall", from: 115, to: 75, height: 90 }])

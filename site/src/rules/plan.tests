@@ -1,9 +1,7 @@
-import ./fixtures { japan, kochi, kochi_with, sweep }
+import ./fixtures { house, japan, kochi, kochi_with, sweep, usual_pace }
 import ./obstacles { Obstacle }
 import ./sky
 import ./skyline_model
-
-const usual_pace = Pace { patch_count: 9, minutes_each: 10 }
 
 fn plan_for(
   date: Str,
@@ -98,8 +96,6 @@ test "the plan is full even if little is in view, and all of that was swept yest
   )
   expect stops.size == 24 and stops.all(stop => stop.patch.south_edge() >= 70)
 }
-
-const house = Obstacle { name: "House", from: 125, to: 70, height: 90 }
 
 test "a house leaves seven patches clear for the last turn" {
   turn = Span { start: japan("2027-03-02 05:15"), end: japan("2027-03-02 05:25") }

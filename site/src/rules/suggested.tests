@@ -1,6 +1,4 @@
-const vega = patches.at(18, 12)
-const altair = patches.at(19, 9)
-const deneb = patches.at(20, 13)
+import ./fixtures { altair, deneb, vega }
 
 fn turn(patch: Patch, start: Minute) -> Turn {
   Turn { patch, span: Span { start, end: start + 10 } }

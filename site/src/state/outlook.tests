@@ -1,6 +1,6 @@
 import json
 import test_tabs { BrowserTab, css, open_tab, wait }
-import ../rules/fixtures { japan, kochi, ridge, sweep }
+import ../rules/fixtures { house, japan, kochi, ridge, ring_of_trees, sweep, sweep_of_19h }
 import ../rules/observatory { Observatory }
 import ../rules/obstacles { Obstacle }
 import ../rules/patches { Patch }
@@ -93,7 +93,7 @@ fn make(tab: BrowserTab, change: Change, order: [Text]) {
 test "whatever changes once the turns have begun, what's marked is the order that was followed" {
   set_time_limit(2m)
 
-  evening = open_notebook([sweep("2027-02-28 04:00", patches.all.filter(it => it.hour == 19))])
+  evening = open_notebook([sweep_of_19h()])
   order = evening.texts(css(".plan li strong"))
   evening.close()
 
@@ -164,7 +164,7 @@ test "a session that's logged while looking ahead changes what's marked for the 
 test "whatever changes, and whenever, looking ahead makes no difference to what's recorded" {
   set_time_limit(3m)
 
-  log = [sweep("2027-02-28 04:00", patches.all.filter(it => it.hour == 19))]
+  log = [sweep_of_19h()]
   (plain, ahead) = (open_notebook(log), open_notebook(log, browser: "phone"))
   for tab in [plain, ahead] { choose(tab, "16h +20°") }
   order = plain.texts(css(".plan li strong"))
@@ -184,7 +184,7 @@ test "whatever changes, and whenever, looking ahead makes no difference to what'
 test "an order that's first seen half way through is the log's own, and outlasts a look ahead" {
   set_time_limit(2m)
 
-  open_notebook([sweep("2027-02-28 04:00", patches.all.filter(it => it.hour == 19))]).close()
+  open_notebook([sweep_of_19h()]).close()
   wait_until("04:30", date: "2027-03-03")
   night = open_tab("/")
   order = night.texts(css(".plan li strong"))
@@ -222,7 +222,6 @@ test "a mast one degree wide takes the last stop" {
 }
 
 test "a house leaves seven patches, and closing the gap leaves none, but doesn't move the dawn" {
-  house = Obstacle { name: "House", from: 125, to: 70, height: 90 }
   tab = open_behind([house])
   expect count_up_at_dawn(tab) == 7
 
@@ -238,11 +237,9 @@ test "a house leaves seven patches, and closing the gap leaves none, but doesn't
 test "a morning can be stepped to with 36 obstacles and 24 turns" {
   set_time_limit(2m)
 
-  trees =
-    List.filled_by(36, i => Obstacle { name: "Tree", from: 10 * i, to: 10 * i + 6, height: 8 + i })
   tab = open_notebook([])
   store_settings(tab, Settings {
-    ..settings_with(trees),
+    ..settings_with(ring_of_trees(rise: 1)),
     pace: Pace { patch_count: 24, minutes_each: 10 },
   })
 

@@ -1,6 +1,5 @@
 import test_tabs { css }
-import ../rules/fixtures { japan, sweep }
-import ../rules/patches
+import ../rules/fixtures { japan, sweep, sweep_of_19h }
 import ../steps { are_drawn, fill_session, mark_by_keys, open_notebook }
 
 type StoppedClock { minute: Minute }
@@ -22,7 +21,7 @@ type FirstStep = open_form | mark_a_patch | save_open_form | delete_a_session
 
 test "whatever is done first on waking, the morning is logged as it was swept"
     with test_tabs, WallClock = StoppedClock { minute: japan("2027-03-01 18:00") } {
-  tab = open_notebook([sweep("2027-02-28 04:00", patches.all.filter(it => it.hour == 19))])
+  tab = open_notebook([sweep_of_19h()])
   order = tab.texts(css(".plan li strong"))
   first = each(FirstStep.open_form, :mark_a_patch, :save_open_form, :delete_a_session)
   if first == :save_open_form { mark_by_keys(tab) }

@@ -1,5 +1,5 @@
 import test_tabs { css }
-import ../rules/fixtures { ridge, sweep }
+import ../rules/fixtures { ridge, sweep, vega }
 import ../rules/obstacles { Obstacle }
 import ../steps { are_drawn, drag, open_behind, open_notebook, point, spot }
 
@@ -33,7 +33,6 @@ test "the keys mark patches too" {
 }
 
 test "pointing at a patch tells its history, however the chart is turned" {
-  vega = patches.at(18, 12)
   tab = open_notebook([
     sweep("2027-02-10 04:00", [vega]),
     sweep("2027-02-25 04:00", [vega], faintest: 8.0),

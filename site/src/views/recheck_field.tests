@@ -1,6 +1,6 @@
 import random
 import test_tabs { BrowserTab, css, open_tab, role, wait }
-import ../rules/fixtures { japan, ridge, sweep }
+import ../rules/fixtures { japan, ridge, ring_of_trees, sweep }
 import ../rules/obstacles { Obstacle }
 import ../rules/patches
 import ../rules/settings { Settings }
@@ -423,10 +423,12 @@ test "a recheck stands on a device that's too full to keep it" {
 test "each of 24 turns can be a recheck, among 36 obstacles" {
   set_time_limit(3m)
 
-  trees =
-    List.filled_by(36, i => Obstacle { name: "Tree", from: 10 * i, to: 10 * i + 6, height: 8 })
   evening = open_notebook([])
-  store_settings(evening, Settings { ..settings_with(trees), pace: with_pace(24, 2).pace })
+  store_settings(evening, Settings {
+    ..settings_with(ring_of_trees(rise: 0)),
+    pace: with_pace(24, 2).pace,
+  })
+
   evening.close()
   wait_until("04:36")
   tab = open_tab("/")

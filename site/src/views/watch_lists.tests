@@ -1,11 +1,11 @@
 import test_tabs { BrowserTab, css }
-import ../rules/fixtures { ridge, sweep }
+import ../rules/fixtures { ridge, sweep, vega }
 import ../steps { are_drawn, open_behind, open_notebook }
 
 with test_tabs
 
 test "the longest unseen are those that are up, from the oldest deep sweep" {
-  (vega, arcturus, orion) = (patches.at(18, 12), patches.at(14, 10), patches.at(5, 9))
+  (arcturus, orion) = (patches.at(14, 10), patches.at(5, 9))
   tab = open_notebook([
     sweep("2027-02-20 04:00", [arcturus]),
     sweep("2027-01-01 04:00", [vega, orion]),
