@@ -3,7 +3,7 @@ import json
 import test_tabs { css, open_tab }
 import ./rules/fixtures { ridge }
 import ./rules/settings { Settings, usual }
-import ./steps { open_notebook, settings_with, store_settings, wait_until }
+import ./steps { open_notebook, open_with, settings_with, wait_until }
 
 with test_tabs
 
@@ -89,8 +89,7 @@ test "a copy of damaged settings is kept, whatever is saved in their place" {
 }
 
 test "the page says so if it has to give the order's times in UTC" {
-  tab = open_notebook([])
-  store_settings(tab, Settings { ..usual, zone: "Asia/Edo" })
+  tab = open_with(Settings { ..usual, zone: "Asia/Edo" })
   expect tab.texts(css(".plan .when"))[8] == "20:15"
   expect tab.texts(css(".notice[role=alert]"))
     == ["This browser doesn't know your site's time zone, so all times are in UTC."]

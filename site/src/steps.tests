@@ -33,28 +33,34 @@ pub fn store_settings(tab: BrowserTab, chosen: Settings) {
   tab.store(:local, "settings", json.encode(chosen))
 }
 
-pub fn settings_with(obstacles: Obstacles) -> Settings {
-  Settings { ..settings.usual, place: kochi_with(obstacles) }
+pub fn saved_settings(tab: BrowserTab) -> Settings? {
+  json.try_decode<Settings>(try tab.stored(:local, "settings"))
 }
 
+pub fn with_place(place: Observatory) -> Settings { Settings { ..settings.usual, place } }
+
+pub fn settings_with(obstacles: Obstacles) -> Settings { with_place(kochi_with(obstacles)) }
+
 pub fn with_depth(sun_depth: SunDepth) -> Settings {
-  Settings { ..settings.usual, place: Observatory { ..settings.usual.place, sun_depth } }
+  with_place(Observatory { ..settings.usual.place, sun_depth })
 }
 
 pub fn with_horizon(horizon: Horizon) -> Settings {
-  Settings { ..settings.usual, place: Observatory { ..settings.usual.place, horizon } }
+  with_place(Observatory { ..settings.usual.place, horizon })
 }
 
 pub fn with_pace(patch_count: PatchCount, minutes_each: PatchMinutes) -> Settings {
   Settings { ..settings.usual, pace: Pace { patch_count, minutes_each } }
 }
 
-// An empty notebook at Kōchi.
-pub fn open_behind(obstacles: Obstacles) -> BrowserTab {
+// An empty notebook.
+pub fn open_with(chosen: Settings) -> BrowserTab {
   tab = open_notebook([])
-  store_settings(tab, settings_with(obstacles))
+  store_settings(tab, chosen)
   tab
 }
+
+pub fn open_behind(obstacles: Obstacles) -> BrowserTab { open_with(settings_with(obstacles)) }
 
 pub fn stored_session(tab: BrowserTab, id: Str) -> Session? {
   json.try_decode<Session>((try tab.stored_file("sessions/{id}")).text())
@@ -78,7 +84,7 @@ pub fn count_up_at_dawn(tab: BrowserTab) -> Int? {
 }
 
 // Whether just these patches are drawn with the class.
-pub fn are_drawn(tab: BrowserTab, class: Str, names: [Str]) -> Bool {
+pub fn are_drawn(tab: BrowserTab, class: Str, names: [Text]) -> Bool {
   tab.count(css("#chart rect.{class}")) == names.size
     and names.all(name => tab.count(css("#chart rect.{class}[data-patch='{name}']")) == 1)
 }
@@ -104,6 +110,10 @@ pub fn fill_session(tab: BrowserTab, date: Str, from: Str, to: Str, faintest: St
   tab.type("Faintest stars", faintest)
 }
 
+pub fn form_times(tab: BrowserTab) -> List<Text> {
+  ["Date it began", "From", "To"].map(field => tab.value(field))
+}
+
 // Marks 19h 0°, in a way that needs no layout.
 pub fn mark_by_keys(tab: BrowserTab) {
   tab.press_in(css("#chart"), "left")
@@ -122,20 +132,27 @@ pub fn choose(tab: BrowserTab, name: Str) {
   tab.click(role(:option, name))
 }
 
+pub fn stop_names(tab: BrowserTab) -> List<Text> { tab.texts(css(".plan li strong")) }
+
 // Each stop's time and patch, and then "Recheck" if it says so.
 pub fn order(tab: BrowserTab) -> List<Text> {
-  (times, names) = (tab.texts(css(".plan .when")), tab.texts(css(".plan li strong")))
+  (times, names) = (tab.texts(css(".plan .when")), stop_names(tab))
   notes = tab.texts(css(".plan li small"))
   List.filled_by(times.size, i => {
     "{times[i]} {names[i]}{if notes[i].starts_with("Recheck") { " Recheck" } else { "" }}"
   })
 }
 
-// Whether "mark what was suggested" marks just these patches, for those times on 2 March.
-pub fn are_suggested(tab: BrowserTab, from: Str, to: Str, names: [Str]) -> Bool {
+// Opens the form on those times of 2 March, and presses "mark what was suggested".
+pub fn mark_suggested(tab: BrowserTab, from: Str, to: Str) {
   tab.click("Log a session")
   fill_session(tab, "2027-03-02", from, to, "12")
   tab.click("mark what was suggested")
+}
+
+// Whether that marks just these patches. It leaves the form closed.
+pub fn are_suggested(tab: BrowserTab, from: Str, to: Str, names: [Text]) -> Bool {
+  mark_suggested(tab, from, to)
   are_marked = are_drawn(tab, "marked", names)
   tab.click("Discard")
   are_marked

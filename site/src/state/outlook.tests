@@ -8,7 +8,8 @@ import ../rules/plan { Pace }
 import ../rules/settings { Settings, usual }
 import ../steps {
   are_drawn, are_suggested, choose, count_up_at_dawn, fill_session, open_behind, open_notebook,
-  settings_with, store_settings, wait_until, with_depth, with_pace,
+  open_with, order, settings_with, stop_names, store_settings, wait_until, with_depth, with_pace,
+  with_place,
 }
 
 with test_tabs
@@ -16,12 +17,6 @@ with test_tabs
 // One is stricter than the usual settings in both ways, and the other is looser.
 const valley = Observatory { ..kochi, horizon: 40, sun_depth: 18 }
 const seashore = Observatory { ..kochi, horizon: 0, sun_depth: 12 }
-
-fn open_at(place: Observatory) -> BrowserTab {
-  tab = open_notebook([])
-  store_settings(tab, Settings { ..usual, place })
-  tab
-}
 
 fn listed(tab: BrowserTab, selector: Str) -> List<Patch> {
   tab.texts(css(selector))
@@ -31,7 +26,7 @@ fn listed(tab: BrowserTab, selector: Str) -> List<Patch> {
 // The dawns, 05:11 and 05:40, were worked out by a separate program.
 test "the order on the page keeps to the observer's own horizon and Sun depth" {
   (place, first, last) = each((valley, "03:41", "05:01"), (seashore, "04:10", "05:30"))
-  tab = open_at(place)
+  tab = open_with(with_place(place))
   times = tab.texts(css(".plan .when"))
   expect times.size == 9 and times[0] == first and times[8] == last
 
@@ -49,7 +44,7 @@ test "the order on the page keeps to the observer's own horizon and Sun depth" {
 
 test "the lists of patches keep to them too" {
   (place, last_dark) = each((valley, "05:11"), (seashore, "05:40"))
-  tab = open_at(place)
+  tab = open_with(with_place(place))
   expect tab.has_text(css(".conditions"), "Dark until {last_dark}.")
 
   dawn = japan("2027-03-02 {last_dark}")
@@ -64,29 +59,25 @@ test "the lists of patches keep to them too" {
 test "what's marked as suggested after dawn is the order that was shown before it" {
   set_time_limit(2m)
 
-  tab = open_at(valley)
-  order = tab.texts(css(".plan li strong"))
+  tab = open_with(with_place(valley))
+  planned = stop_names(tab)
   wait_until("06:00")
-  tab.click("Log a session")
-  fill_session(tab, "2027-03-02", "03:51", "05:01", "12")
-  tab.click("mark what was suggested")
-  expect are_drawn(tab, "marked", order[1..8].map(name => name[..]))
+  expect are_suggested(tab, "03:51", "05:01", planned[1..8])
 }
 
 // Each of these gives another order for a morning that's worked out again.
 type Change = log_earlier_session | delete_session | raise_horizon | add_obstacle | slow_down
 
-fn make(tab: BrowserTab, change: Change, order: [Text]) {
+fn make(tab: BrowserTab, change: Change, planned: [Text]) {
   match change {
     :log_earlier_session => {
-      late = sweep("2027-03-01 04:00", patches.all.filter(it => order.has(it.name())))
+      late = sweep("2027-03-01 04:00", patches.all.filter(it => planned.has(it.name())))
       tab.store_file("sessions/{late.id}", json.encode(late).bytes)
     }
     :delete_session => tab.click("Delete 2027-02-28 04:00–05:00")
-    :raise_horizon => store_settings(tab, Settings { ..usual, place: valley })
+    :raise_horizon => store_settings(tab, with_place(valley))
     :add_obstacle => store_settings(tab, settings_with([Obstacle { ..ridge, to: 200, height: 60 }]))
-    :slow_down =>
-      store_settings(tab, Settings { ..usual, pace: Pace { patch_count: 3, minutes_each: 25 } })
+    :slow_down => store_settings(tab, with_pace(3, 25))
   }
 }
 
@@ -94,7 +85,7 @@ test "whatever changes once the turns have begun, what's marked is the order tha
   set_time_limit(2m)
 
   evening = open_notebook([sweep_of_19h()])
-  order = evening.texts(css(".plan li strong"))
+  planned = stop_names(evening)
   evening.close()
 
   // It's in the last turn, or else after dawn.
@@ -103,12 +94,9 @@ test "whatever changes once the turns have begun, what's marked is the order tha
   make(
     tab,
     each(Change.log_earlier_session, :delete_session, :raise_horizon, :add_obstacle, :slow_down),
-    order,
+    planned,
   )
-  tab.click("Log a session")
-  fill_session(tab, "2027-03-02", "03:55", "05:20", "12")
-  tab.click("mark what was suggested")
-  expect order.size == 9 and are_drawn(tab, "marked", order.map(name => name[..]))
+  expect planned.size == 9 and are_suggested(tab, "03:55", "05:20", planned)
 }
 
 test "after a change in mid-morning, a recheck's turn marks the recheck" {
@@ -118,7 +106,7 @@ test "after a change in mid-morning, a recheck's turn marks the recheck" {
   wait_until("04:27")
   store_settings(tab, with_depth(14))
   choose(tab, "16h +20°")
-  expect steps.order(tab).has("04:30 16h +20° Recheck")
+  expect order(tab).has("04:30 16h +20° Recheck")
   wait_until("05:40")
   expect are_suggested(tab, "04:30", "04:40", ["16h +20°"])
   expect are_suggested(tab, "04:15", "04:30", ["18h −10°", "18h 0°"])
@@ -127,12 +115,11 @@ test "after a change in mid-morning, a recheck's turn marks the recheck" {
 test "a long turn that had begun gives way to the first turn of a quicker pace" {
   set_time_limit(2m)
 
-  tab = open_notebook([])
-  store_settings(tab, with_pace(3, 30))
-  expect steps.order(tab).has("04:25 19h +10°")
+  tab = open_with(with_pace(3, 30))
+  expect order(tab).has("04:25 19h +10°")
   wait_until("04:27")
   store_settings(tab, with_pace(9, 10))
-  expect steps.order(tab).has("04:35 19h +20°")
+  expect order(tab).has("04:35 19h +20°")
   wait_until("05:40")
   expect are_suggested(tab, "04:35", "04:45", ["19h +20°"])
   expect are_suggested(tab, "04:25", "04:35", ["19h +10°"])
@@ -153,7 +140,7 @@ test "a session that's logged while looking ahead changes what's marked for the 
 
   wait_until(each("03:55", "04:10"))
   tab = open_tab("/")
-  expect steps.order(tab)[0] == "03:55 18h +20°"
+  expect order(tab)[0] == "03:55 18h +20°"
   wait_until("05:40")
   expect are_suggested(tab, "03:55", "05:25", [
     "18h +20°", "18h +10°", "18h −10°", "18h 0°", "19h +20°", "19h +10°", "19h 0°", "19h −20°",
@@ -167,14 +154,14 @@ test "whatever changes, and whenever, looking ahead makes no difference to what'
   log = [sweep_of_19h()]
   (plain, ahead) = (open_notebook(log), open_notebook(log, browser: "phone"))
   for tab in [plain, ahead] { choose(tab, "16h +20°") }
-  order = plain.texts(css(".plan li strong"))
+  planned = stop_names(plain)
   ahead.click("Morning after")
 
   // From 04:00, the changes fall all through the morning, and the last is after dawn.
   if each(false, true) { wait_until("04:00") }
   for change in Change.all {
     before = plain.stored(:local, "suggested")
-    for tab in [plain, ahead] { make(tab, change, order) }
+    for tab in [plain, ahead] { make(tab, change, planned) }
     wait(25m)
     expect plain.stored(:local, "suggested") != before
     expect ahead.stored(:local, "suggested") == plain.stored(:local, "suggested")
@@ -187,21 +174,20 @@ test "an order that's first seen half way through is the log's own, and outlasts
   open_notebook([sweep_of_19h()]).close()
   wait_until("04:30", date: "2027-03-03")
   night = open_tab("/")
-  order = night.texts(css(".plan li strong"))
+  planned = stop_names(night)
   night.click("Morning after")
   night.close()
   wait_until("05:30", date: "2027-03-03")
   tab = open_tab("/")
   tab.click("Log a session")
   tab.click("mark what was suggested")
-  expect order.size == 9 and are_drawn(tab, "marked", order.map(name => name[..]))
+  expect planned.size == 9 and are_drawn(tab, "marked", planned)
 }
 
 // Adelaide's clocks are 10½ hours ahead in summer, and there the Sun is 17° down until 05:40.
 test "the order's times are those of the site's clock, on each morning" {
   place = Observatory { latitude: -34.93, longitude: 138.6, horizon: 25, sun_depth: 17 }
-  tab = open_notebook([])
-  store_settings(tab, Settings { ..usual, place, zone: "Australia/Adelaide" })
+  tab = open_with(Settings { ..usual, place, zone: "Australia/Adelaide" })
   expect tab.texts(css(".plan .when"))[8] == "05:30"
   tab.click("Morning after")
   expect tab.texts(css(".plan .when"))[8] == "05:31"
@@ -211,14 +197,14 @@ test "a ridge takes its patches out of the order, and out of those that are up a
   expect count_up_at_dawn(open_behind([])) == 174
   tab = open_behind([ridge])
   expect count_up_at_dawn(tab) is some(162..=164)
-  order = tab.texts(css(".plan li strong"))
-  expect order.size == 9 and not order.has("22h +40°") and not order.has("21h +20°")
+  planned = stop_names(tab)
+  expect planned.size == 9 and not planned.has("22h +40°") and not planned.has("21h +20°")
 }
 
 test "a mast one degree wide takes the last stop" {
-  expect open_behind([]).texts(css(".plan li strong"))[8] == "20h 0°"
+  expect stop_names(open_behind([]))[8] == "20h 0°"
   tab = open_behind([Obstacle { name: "Mast", from: 100, to: 101, height: 60 }])
-  expect tab.texts(css(".plan li strong"))[8] != "20h 0°" and count_up_at_dawn(tab) == 168
+  expect stop_names(tab)[8] != "20h 0°" and count_up_at_dawn(tab) == 168
 }
 
 test "a house leaves seven patches, and closing the gap leaves none, but doesn't move the dawn" {
@@ -237,8 +223,7 @@ test "a house leaves seven patches, and closing the gap leaves none, but doesn't
 test "a morning can be stepped to with 36 obstacles and 24 turns" {
   set_time_limit(2m)
 
-  tab = open_notebook([])
-  store_settings(tab, Settings {
+  tab = open_with(Settings {
     ..settings_with(ring_of_trees(rise: 1)),
     pace: Pace { patch_count: 24, minutes_each: 10 },
   })

@@ -1,6 +1,6 @@
 import test_tabs { css }
 import ../rules/fixtures { japan, sweep, sweep_of_19h }
-import ../steps { are_drawn, fill_session, mark_by_keys, open_notebook }
+import ../steps { are_drawn, fill_session, form_times, mark_by_keys, open_notebook, stop_names }
 
 type StoppedClock { minute: Minute }
 
@@ -13,8 +13,7 @@ test "a device that has just woken logs this morning's session, and not yesterda
   tab = open_notebook([])
   WallClock.minute = japan("2027-03-02 05:30")
   tab.click("Log a session")
-  expect ["Date it began", "From", "To"].map(field => tab.value(field))
-    == ["2027-03-02", "03:55", "05:25"]
+  expect form_times(tab) == ["2027-03-02", "03:55", "05:25"]
 }
 
 type FirstStep = open_form | mark_a_patch | save_open_form | delete_a_session
@@ -22,7 +21,7 @@ type FirstStep = open_form | mark_a_patch | save_open_form | delete_a_session
 test "whatever is done first on waking, the morning is logged as it was swept"
     with test_tabs, WallClock = StoppedClock { minute: japan("2027-03-01 18:00") } {
   tab = open_notebook([sweep_of_19h()])
-  order = tab.texts(css(".plan li strong"))
+  planned = stop_names(tab)
   first = each(FirstStep.open_form, :mark_a_patch, :save_open_form, :delete_a_session)
   if first == :save_open_form { mark_by_keys(tab) }
 
@@ -39,7 +38,7 @@ test "whatever is done first on waking, the morning is logged as it was swept"
 
   if first is :open_form | :delete_a_session {
     tab.click("mark what was suggested")
-    expect are_drawn(tab, "marked", order.map(name => name[..]))
+    expect are_drawn(tab, "marked", planned)
   }
 
   tab.type("Faintest stars", "12")

@@ -96,8 +96,7 @@ test "restoring adds what's missing, and leaves the rest as it is" {
   tab.click(css("#site"))
   tab.type("Site name", "Geisei")
   tab.click("Save settings")
-  older = Backup { settings: settings.usual, sessions: [kept, sweep("2027-02-28 04:00", [])] }
-  choose_file(tab, json.encode(older))
+  restore_sessions(tab, [kept, sweep("2027-02-28 04:00", [])])
   expect tab.is_visible("Added 1 session from the backup. 1 differs from yours.")
   expect tab.is_visible("Corrected") and tab.is_visible("Geisei")
 }
@@ -106,7 +105,7 @@ test "a restore says so when the backup has a correction that the log lacks" {
   deep = sweep("2027-02-28 04:00", [patches.at(17, 9)])
   tab = open_notebook([deep])
   hazy = Session { ..deep, had_haze: true }
-  choose_file(tab, json.encode(Backup { settings: settings.usual, sessions: [hazy] }))
+  restore_sessions(tab, [hazy])
   expect tab.has_text(css(".toast"), "Added 0 sessions from the backup. 1 differs from yours.")
   expect stored_session(tab, deep.id) == deep
 }
@@ -129,7 +128,7 @@ test "each of a backup's sessions ends up in the log, or is reported, whatever d
   )
 
   tab = open_notebook([mine])
-  choose_file(tab, json.encode(Backup { settings: settings.usual, sessions: [theirs] }))
+  restore_sessions(tab, [theirs])
   is_in_log = stored_session(tab, theirs.id) == theirs
   expect tab.has_text(css(".toast"), "1 differs from yours.") == not is_in_log
   expect tab.count(css("dialog tbody tr")) == Int(not is_in_log)
@@ -141,7 +140,7 @@ test "a restore mends a session that can't be read" {
   session = sweep("2027-02-28 04:00", [])
   tab.store_file("sessions/{session.id}", `{"id":`.bytes)
   tab.reload()
-  choose_file(tab, json.encode(Backup { settings: settings.usual, sessions: [session] }))
+  restore_sessions(tab, [session])
   expect stored_session(tab, session.id) == session
 }
 
@@ -168,12 +167,12 @@ test "a file that has a session twice is restored only if the two agree" {
   tab = open_notebook([])
   deep = sweep("2027-02-28 04:00", [patches.at(17, 9)])
   hazy = Session { ..deep, had_haze: true }
-  choose_file(tab, json.encode(Backup { settings: settings.usual, sessions: [hazy, deep] }))
+  restore_sessions(tab, [hazy, deep])
   expect tab.is_visible("That isn't a backup of this notebook, so nothing was changed.")
   expect stored_session(tab, deep.id) is none
 
   tab.reload()
-  choose_file(tab, json.encode(Backup { settings: settings.usual, sessions: [hazy, hazy] }))
+  restore_sessions(tab, [hazy, hazy])
   expect tab.is_visible("Added 1 session from the backup.")
   expect stored_session(tab, deep.id) == hazy
 }

@@ -1,4 +1,3 @@
-import json
 import test_tabs { css, open_tab }
 import ../rules/draft { Mistake }
 import ../rules/fixtures { sweep }
@@ -62,7 +61,7 @@ test "a deletion can be undone" {
 test "correcting a session in the hour that the clocks repeat leaves its length alone" {
   // In Paris this runs from 02:30 summer time to 02:30 winter time.
   tab = open_notebook([sweep("2026-10-25 09:30", [patches.at(5, 9)])])
-  tab.store(:local, "settings", json.encode(Settings { ..settings.usual, zone: "Europe/Paris" }))
+  store_settings(tab, Settings { ..settings.usual, zone: "Europe/Paris" })
   tab.click("Correct 2026-10-25 02:30–02:30")
   tab.type("Notes", "Frost")
   tab.click("Save session")

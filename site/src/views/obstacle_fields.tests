@@ -1,15 +1,9 @@
-import json
 import test_tabs { BrowserTab, css, open_tab, role }
 import ../rules/fixtures { ridge }
 import ../rules/obstacles { Mistake, Obstacle }
-import ../rules/settings { Settings }
-import ../steps { count_up_at_dawn, fill_obstacle, open_behind, open_notebook }
+import ../steps { count_up_at_dawn, fill_obstacle, open_behind, open_notebook, saved_settings }
 
 with test_tabs
-
-fn saved_obstacles(tab: BrowserTab) -> List<Obstacle>? {
-  (try json.try_decode<Settings>(try tab.stored(:local, "settings"))).place.obstacles
-}
 
 fn add(tab: BrowserTab, typed: [Str]) {
   tab.click("Add an obstacle")
@@ -24,7 +18,7 @@ test "an obstacle counts once it's saved, and outlasts a reload and a move, but 
   expect tab.has_text(css("dialog"), "from true north through east")
   add(tab, ["Ridge", "20", "80", "20"])
   tab.click("Cancel")
-  expect count_up_at_dawn(tab) == 174 and saved_obstacles(tab) is none
+  expect count_up_at_dawn(tab) == 174 and saved_settings(tab) is none
 
   tab.click(css("#site"))
   expect tab.count(css("dialog .obstacle")) == 0
@@ -37,7 +31,7 @@ test "an obstacle counts once it's saved, and outlasts a reload and a move, but 
   tab.type("Site name", "tuc")
   tab.click(role(:option, "Tucson"))
   tab.click("Save settings")
-  expect tab.is_visible("Tucson") and saved_obstacles(tab) == [ridge]
+  expect tab.is_visible("Tucson") and saved_settings(tab)?.place.obstacles == [ridge]
 }
 
 test "obstacles can be changed and removed, may run through north, and need no name" {
@@ -50,7 +44,7 @@ test "obstacles can be changed and removed, may run through north, and need no n
   add(tab, [" \u{3000}", "300", "360", "90"])
   fill_obstacle(tab, 1, [" 尾根 ", "21", "79", "19"])
   tab.click("Save settings")
-  expect saved_obstacles(tab) == [
+  expect saved_settings(tab)?.place.obstacles == [
     Obstacle { name: "尾根", from: 21, to: 79, height: 19 },
     Obstacle { name: "Obstacle", from: 350, to: 10, height: 1 },
     Obstacle { name: "Obstacle", from: 300, to: 360, height: 90 },
@@ -76,7 +70,7 @@ test "an obstacle that makes no sense is refused with a reason, and nothing is s
     tab.click(css("#site"))
     fill_obstacle(tab, 1, ["Changed", from, to, height])
     tab.click("Save settings")
-    expect tab.is_visible(mistake.advice) and saved_obstacles(tab) == [ridge]
+    expect tab.is_visible(mistake.advice) and saved_settings(tab)?.place.obstacles == [ridge]
     tab.click("Cancel")
   }
 }
@@ -89,7 +83,7 @@ test "a 36th obstacle can be added, but not a 37th" {
   add(tab, ["Last", "1", "2", "3"])
   expect tab.is_disabled("Add an obstacle") and tab.is_visible("You can have up to 36.")
   tab.click("Save settings")
-  expect saved_obstacles(tab)?.size == 36
+  expect saved_settings(tab)?.place.obstacles.size == 36
 }
 
 test "a dialog that was left open can't take away the obstacle that another tab has added" {
@@ -101,7 +95,7 @@ test "a dialog that was left open can't take away the obstacle that another tab 
   add(other, ["Ridge", "20", "80", "20"])
   other.click("Save settings")
   tab.click("Save settings")
-  expect saved_obstacles(tab) == [ridge]
+  expect saved_settings(tab)?.place.obstacles == [ridge]
   expect tab.is_visible("Your settings were changed in another tab. Cancel, and open this again.")
 }
 

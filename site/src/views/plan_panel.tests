@@ -6,8 +6,8 @@ import ../rules/obstacles { Obstacle }
 import ../rules/patches
 import ../rules/sessions { Session }
 import ../steps {
-  are_drawn, fill_session, mark_by_keys, open_behind, open_notebook, settings_with, spot,
-  store_settings, wait_until,
+  are_drawn, fill_session, mark_by_keys, mark_suggested, open_behind, open_notebook, settings_with,
+  spot, stop_names, store_settings, wait_until,
 }
 
 with test_tabs
@@ -36,14 +36,14 @@ test "during the session the plan follows the clock, and ticks off what's logged
   set_time_limit(2m)
 
   tab = open_notebook([all_but_three()])
-  order = tab.texts(css(".plan li strong"))
+  planned = stop_names(tab)
   wait_until("05:13")
   expect tab.texts(css(".plan [aria-pressed=true] .when")) == ["05:05"]
   mark_by_keys(tab)
   (faintest, ticks) = each(("12", 1), ("9", 0))
   fill_session(tab, "2027-03-02", "05:05", "05:12", faintest)
   tab.click("Save session")
-  expect tab.texts(css(".plan li strong")) == order
+  expect stop_names(tab) == planned
   expect tab.count(css(".plan .order svg")) == ticks
 }
 
@@ -61,9 +61,7 @@ test "after dawn, the part of the plan that was followed can be marked in one cl
 
   tab = open_notebook([all_but_three()])
   wait_until("06:00")
-  tab.click("Log a session")
-  fill_session(tab, "2027-03-02", "01:00", "02:00", "12")
-  tab.click("mark what was suggested")
+  mark_suggested(tab, "01:00", "02:00")
   expect tab.is_visible("Nothing was suggested between those times.")
   fill_session(tab, "2027-03-02", "05:05", "05:25", "12")
   tab.click("mark what was suggested")
@@ -74,13 +72,13 @@ test "a first order that was followed from the sample is the one that's marked" 
   set_time_limit(2m)
 
   evening = open_tab("/")
-  order = evening.texts(css(".plan li strong"))
+  planned = stop_names(evening)
   evening.close()
   wait_until("06:00")
   tab = open_tab("/")
   tab.click("Log a session")
   tab.click("mark what was suggested")
-  expect order.size == 9 and are_drawn(tab, "marked", order.map(name => name[..]))
+  expect planned.size == 9 and are_drawn(tab, "marked", planned)
 }
 
 test "the chart's horizon is that of the stop that's shown" {

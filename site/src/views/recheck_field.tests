@@ -5,8 +5,8 @@ import ../rules/obstacles { Obstacle }
 import ../rules/patches
 import ../rules/settings { Settings }
 import ../steps {
-  are_drawn, choose, fill_session, open_notebook, order, settings_with, store_settings, totals,
-  wait_until, with_depth, with_horizon, with_pace,
+  are_drawn, are_suggested, choose, mark_suggested, open_notebook, open_with, order, settings_with,
+  store_settings, totals, wait_until, with_depth, with_horizon, with_pace,
 }
 
 with test_tabs
@@ -85,10 +85,7 @@ test "chosen during the morning, it takes the next turn, keeps it, and is marked
   wait_until("04:50")
   tab.reload()
   expect order(tab) == usual_but(["04:35 16h +20° Recheck"])
-  tab.click("Log a session")
-  fill_session(tab, "2027-03-02", "04:25", "04:45", "12")
-  tab.click("mark what was suggested")
-  expect are_drawn(tab, "marked", ["18h 0°", "16h +20°"])
+  expect are_suggested(tab, "04:25", "04:45", ["18h 0°", "16h +20°"])
 }
 
 // A separate program puts its middle 61.9° up.
@@ -154,9 +151,7 @@ test "only a sweep since it was chosen ticks it off" {
   choose(tab, "16h +20°")
   expect order(tab)[0] == "03:55 16h +20° Recheck" and tab.count(css(".plan .order svg")) == 0
   wait_until("04:06")
-  tab.click("Log a session")
-  fill_session(tab, "2027-03-02", "03:55", "04:05", "12")
-  tab.click("mark what was suggested")
+  mark_suggested(tab, "03:55", "04:05")
   tab.click("Save session")
   expect order(tab)[0] == "03:55 16h +20° Recheck" and tab.count(css(".plan .order svg")) == 1
 }
@@ -225,10 +220,7 @@ test "replacing one whose turn has begun doesn't alter what's marked for that tu
   choose(tab, "17h −20°")
   expect order(tab) == usual_but(["03:55 16h +20° Recheck", "04:05 17h −20° Recheck"])
   wait_until("04:15")
-  tab.click("Log a session")
-  fill_session(tab, "2027-03-02", "03:55", "04:15", "12")
-  tab.click("mark what was suggested")
-  expect are_drawn(tab, "marked", ["16h +20°", "17h −20°"])
+  expect are_suggested(tab, "03:55", "04:15", ["16h +20°", "17h −20°"])
 }
 
 test "an obstacle that's added later takes the recheck out, and the page says so" {
@@ -423,11 +415,8 @@ test "a recheck stands on a device that's too full to keep it" {
 test "each of 24 turns can be a recheck, among 36 obstacles" {
   set_time_limit(3m)
 
-  evening = open_notebook([])
-  store_settings(evening, Settings {
-    ..settings_with(ring_of_trees(rise: 0)),
-    pace: with_pace(24, 2).pace,
-  })
+  evening =
+    open_with(Settings { ..settings_with(ring_of_trees(rise: 0)), pace: with_pace(24, 2).pace })
 
   evening.close()
   wait_until("04:36")

@@ -1,10 +1,9 @@
 import test_tabs { css, open_tab }
 import ../rules/fixtures { ridge, sweep }
-import ../rules/plan { Pace }
 import ../rules/settings { Settings, usual }
 import ../steps {
-  are_drawn, count_up_at_dawn, drag, fill_session, mark_by_keys, open_notebook, settings_with, spot,
-  store_settings, totals, wait_until,
+  are_drawn, count_up_at_dawn, drag, fill_session, form_times, mark_by_keys, open_notebook,
+  open_with, settings_with, spot, store_settings, totals, wait_until, with_pace,
 }
 
 with test_tabs
@@ -12,8 +11,7 @@ with test_tabs
 test "a drag opens the form on the last dawn, and what's saved outlasts a reload" {
   tab = open_tab("/")
   drag(tab, spot(19, 0), spot(18, 0))
-  expect ["Date it began", "From", "To"].map(field => tab.value(field))
-    == ["2027-03-01", "03:56", "05:26"]
+  expect form_times(tab) == ["2027-03-01", "03:56", "05:26"]
   tab.type("Faintest stars", "11")
   expect tab.texts(css(".verdict p")) == ["1 h 30 min. This counts as a deep sweep."]
   tab.click("Save session")
@@ -35,8 +33,7 @@ test "haze, or stars that aren't faint enough, leave the patch unseen" {
 }
 
 test "a new session is held to the observer's own standard, and keeps it" {
-  tab = open_notebook([])
-  store_settings(tab, Settings { ..usual, deep_limit: 12.5 })
+  tab = open_with(Settings { ..usual, deep_limit: 12.5 })
   mark_by_keys(tab)
   tab.type("Faintest stars", "12.4")
   tab.click("Save session")
@@ -140,26 +137,22 @@ test "the browser asks before a session that isn't saved is lost, and not once i
 }
 
 test "a pace that's too long for the night doesn't fill the form with hours of daylight" {
-  tab = open_notebook([])
-  store_settings(tab, Settings { ..usual, pace: Pace { patch_count: 24, minutes_each: 60 } })
+  tab = open_with(with_pace(24, 60))
   tab.click("Log a session")
-  expect ["Date it began", "From", "To"].map(field => tab.value(field))
-    == ["2027-03-01", "00:26", "05:26"]
+  expect form_times(tab) == ["2027-03-01", "00:26", "05:26"]
 }
 
 test "at any pace, the form opens after dawn on the times that the order took" {
   set_time_limit(2m)
 
   (patch_count, minutes_each) = each((1, 2), (24, 13), (24, 14), (6, 60))
-  evening = open_notebook([])
-  store_settings(evening, Settings { ..usual, pace: Pace { patch_count, minutes_each } })
+  evening = open_with(with_pace(patch_count, minutes_each))
   first_turn = evening.texts(css(".plan .when"))[0]
   evening.close()
   wait_until("06:00")
   tab = open_tab("/")
   tab.click("Log a session")
-  expect ["Date it began", "From", "To"].map(field => tab.value(field))
-    == ["2027-03-02", first_turn, "05:25"]
+  expect form_times(tab) == ["2027-03-02", first_turn, "05:25"]
 }
 
 test "a patch that stayed behind the ridge is warned of, but is logged like any other" {

@@ -7,7 +7,7 @@ import ../rules/observatory { Observatory }
 import ../rules/patches
 import ../rules/plan { Pace }
 import ../rules/settings { usual }
-import ../steps { are_drawn, mark_by_keys, open_notebook }
+import ../steps { are_drawn, mark_by_keys, open_notebook, saved_settings }
 
 with test_tabs
 
@@ -15,10 +15,6 @@ fn change(tab: BrowserTab, field: Str, text: Str) {
   tab.click(css("#site"))
   tab.type(field, text)
   tab.click("Save settings")
-}
-
-fn saved_settings(tab: BrowserTab) -> Settings? {
-  json.try_decode<Settings>(try tab.stored(:local, "settings"))
 }
 
 test "each setting is saved as it was typed, and outlasts a change to another" {

@@ -19,8 +19,8 @@ test "the longest unseen are those that are up, from the oldest deep sweep" {
 // These dates were worked out by a separate program, with other formulas for the Sun.
 test "the emerging patches are listed with their first mornings, and outlined on the chart" {
   tab = open_notebook([])
-  emerged = ["21h +20°", "23h +50°", "20h 0°", "19h −20°", "22h +40°", "1h +60°"]
-  expect tab.texts(css("#emerged strong")) == emerged.map(name => "{name}")
+  emerged: List<Text> = ["21h +20°", "23h +50°", "20h 0°", "19h −20°", "22h +40°", "1h +60°"]
+  expect tab.texts(css("#emerged strong")) == emerged
   expect are_drawn(tab, "emerging", emerged)
   expect tab.texts(css("#emerged small")) == [24, 23, 22, 22, 21, 21].map(day => "Since Feb {day}")
   expect tab.texts(css("#coming small"))
@@ -45,7 +45,7 @@ test "both lists, the outlines and the order's labels follow the dates that a ri
 
   tab = open_behind([ridge])
   emerged = tab.texts(css("#emerged strong"))
-  expect not emerged.has("21h +20°") and are_drawn(tab, "emerging", emerged.map(name => name[..]))
+  expect not emerged.has("21h +20°") and are_drawn(tab, "emerging", emerged)
   expect date_of(tab, "20h 0°") == "Since Feb 22"
   expect date_of(tab, "20h +30°") is "Since Feb 21" | "Since Feb 22" | "Since Feb 23"
   expect date_of(tab, "21h +40°") is "From Mar 5" | "From Mar 6" | "From Mar 7" | "From Mar 8"
