@@ -29,6 +29,16 @@ test "a backup carries the sessions and the site to another browser" {
   expect totals(phone)[..2] == ["2 h 00 min", "2"] and phone.is_visible("Geisei")
 }
 
+test "a backup is named for its day, and brings back a session that was deleted since" {
+  tab = open_notebook([sweep("2027-02-28 04:00", [patches.at(17, 9)])])
+  tab.click("Back up")
+  expect tab.downloads().map(file => file.name) == ["comet-sweeps-2027-03-01.json"]
+  tab.click("Delete 2027-02-28 04:00–05:00")
+  expect totals(tab)[0] == "0 min"
+  choose_file(tab, tab.downloads()[0].body)
+  expect tab.is_visible("Added 1 session from the backup.") and totals(tab)[0] == "1 h 00 min"
+}
+
 test "the page says when I last backed up in this browser, and a restore doesn't change that" {
   set_time_limit(2m)
 

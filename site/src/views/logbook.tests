@@ -27,6 +27,17 @@ test "the log lists the newest first, and each month gets its own minutes once" 
   expect tab.count(css(".months li:nth-child(10) [style*='16px']")) == 1
 }
 
+test "a search narrows the list, and leaves the totals as they are" {
+  tab = open_notebook([
+    Session { ..sweep("2027-02-27 04:00", [patches.at(17, 9)], faintest: 9.5), notes: "Mist" },
+    sweep("2027-02-28 04:00", [patches.at(18, 9)]),
+  ])
+  expect tab.count(css("tbody tr")) == 2
+  tab.type("Search", "mist")
+  expect tab.texts(css("tbody tr")) == ["Feb 27, 2027 04:00–05:00 1 h 00 min 1 9.5 Hazy Mist"]
+  expect totals(tab)[..2] == ["2 h 00 min", "2"]
+}
+
 test "a correction replaces its session, and doesn't overlap itself" {
   tab = open_notebook(three_sessions())
   tab.click("Correct 2027-02-27 04:00–05:00")
@@ -91,6 +102,19 @@ test "a form that was left open can't rub out the haze that another tab has note
   tab.type("Notes", "Owl")
   tab.click("Save session")
   expect other.texts(css("tbody tr")) == ["Feb 27, 2027 04:00–05:00 1 h 00 min 2 11.5 Hazy Owl"]
+}
+
+test "saving a correction puts back a session that another tab has deleted" {
+  session = sweep("2027-02-28 04:00", [patches.at(17, 9)])
+  (tab, other) = (open_notebook([session]), open_tab("/"))
+  tab.click("Correct 2027-02-28 04:00–05:00")
+  tab.type("Notes", "Owl")
+  other.click("Delete 2027-02-28 04:00–05:00")
+  expect totals(tab)[1] == "0"
+  tab.click("Save session")
+  for either in [tab, other] {
+    expect either.texts(css("tbody tr")) == ["Feb 28, 2027 04:00–05:00 1 h 00 min 1 11.5 Deep Owl"]
+  }
 }
 
 test "Undo can't rub out the haze that another tab has noted since" {

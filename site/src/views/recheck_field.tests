@@ -304,6 +304,20 @@ test "a recheck that has begun stands with its trade, whatever is chosen or clea
   expect order(tab) == expected
 }
 
+test "two rechecks that have begun outlast a reload, and clearing a third undoes only that one" {
+  set_time_limit(2m)
+
+  tab = half_way_after("19h +10°")
+  choose(tab, "16h +20°")
+  wait_until("04:40")
+  choose(tab, "17h −20°")
+  tab.reload()
+  standing: List<Str> = ["03:55 19h +10° Recheck", "04:35 16h +20° Recheck"]
+  expect order(tab) == usual_but(standing + ["04:45 17h −20° Recheck"])
+  tab.click("Clear the recheck")
+  expect order(tab) == usual_but(standing + ["04:45 19h +30°"])
+}
+
 test "a patch that lost its turn to a recheck can be the next one" {
   set_time_limit(2m)
 

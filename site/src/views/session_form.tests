@@ -21,6 +21,26 @@ test "a drag opens the form on the last dawn, and what's saved outlasts a reload
   expect totals(tab) == ["1 h 30 min", "1", "0.7%"]
 }
 
+test "in mid-morning, the form offers the turns so far, and marks their patches" {
+  set_time_limit(2m)
+
+  tab = open_notebook([])
+  wait_until("04:30")
+  tab.click("Log a session")
+  expect form_times(tab) == ["2027-03-02", "03:55", "04:30"]
+  tab.click("mark what was suggested")
+  expect are_drawn(tab, "marked", ["19h +30°", "18h +10°", "18h −10°", "18h 0°"])
+}
+
+test "before the first turn, the form offers the last morning" {
+  set_time_limit(2m)
+
+  tab = open_notebook([])
+  wait_until("03:40")
+  tab.click("Log a session")
+  expect form_times(tab) == ["2027-03-01", "03:56", "05:26"]
+}
+
 test "haze, or stars that aren't faint enough, leave the patch unseen" {
   tab = open_notebook([])
   mark_by_keys(tab)

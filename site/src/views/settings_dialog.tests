@@ -219,6 +219,16 @@ test "any other name is saved where the site was, and the dialog says so first" 
   expect saved_site(tab) == "Osaka 33.56 133.53 Asia/Tokyo"
 }
 
+test "a site whose name is emptied is called My site, and stays where it was" {
+  set_time_limit(2m)
+
+  tab = open_notebook([])
+  change(tab, "Site name", "")
+  expect tab.texts(css("#site span")) == ["My site", "33.6°N"]
+  expect saved_site(tab) == "My site 33.56 133.53 Asia/Tokyo"
+  expect tab.has_text(css(".conditions"), "Dark until 05:25.")
+}
+
 type SiteStep = type_town | type_other_name | pick_town | latitude | longitude | zone | find_me
 
 fn site_of(town: Town) -> Text {
