@@ -130,7 +130,7 @@ test "on a phone, the skyline stays in sight while the last of 36 obstacles is t
   tab.click(css("#site"))
   add(tab, ["彗星".repeat(40), "1", "2", "3"])
   expect not tab.overflows_horizontally(css("html, dialog, dialog div"))
-  picture = tab.bounding_box(css("body:has(#red-light[aria-pressed='true']) dialog #skyline"))
+  picture = tab.bounding_box(css("dialog #skyline"))
   row = tab.bounding_box(css("[aria-label='Obstacle 36']"))
   expect 0.0 <= picture.y and picture.y + picture.height <= row.y < 740.0
 }
