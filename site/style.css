@@ -45,6 +45,9 @@ h1, h2 { font-family: var(--font-heading) }
 /* All 432 patches would otherwise take the window's whole height. */
 .patch-choices > * { max-height: 15rem }
 
+/* The tint is handed down in a variable. A selector that went on after this :has() would have the
+   browser restyle much of the page at most changes in it. */
+body:has(#red-light[aria-pressed="true"]) { --tint: url(#only-red); background: black }
+
 /* Dialogs and popovers are drawn above the page, where its filter doesn't reach them. */
-body:has(#red-light[aria-pressed="true"]) { background: black }
-body:has(#red-light[aria-pressed="true"]) :is(.page, dialog, [popover]) { filter: url(#only-red) }
+.page, dialog, [popover] { filter: var(--tint, none) }
