@@ -3,7 +3,7 @@
 import json { Json }
 import ./mornings { Morning }
 import ./order { Order, Recheck, Refusal }
-import ./suggested { Turn }
+import ./recorded_turns { RecordedTurn }
 
 pub data Rechecks {
   // Those that were replaced or cleared too late to be undone, in the order that they were chosen.
@@ -73,7 +73,7 @@ pub fn Rechecks.why_left_out(self, usual: Order) -> Refusal? {
   none
 }
 
-pub fn Rechecks.cleared(self, usual: Order, had: [Turn]) -> Rechecks {
+pub fn Rechecks.cleared(self, usual: Order, had: [RecordedTurn]) -> Rechecks {
   claim result.chosen is none
 
   // No turn that the observer has had is changed.
@@ -109,7 +109,7 @@ pub fn Rechecks.cleared(self, usual: Order, had: [Turn]) -> Rechecks {
   Rechecks { standing: if stands { @standing + [last] } else { @standing } }
 }
 
-pub fn Rechecks.choosing(self, choice: Recheck, usual: Order, had: [Turn]) -> Rechecks {
+pub fn Rechecks.choosing(self, choice: Recheck, usual: Order, had: [RecordedTurn]) -> Rechecks {
   // It's fitted into the order that clearing would leave, just as a first one is into the usual.
   spec left = @cleared(usual, had).fit(usual)
   claim succeeds == (choice.fit(left) succeeds and every turn in had { turn.patch != choice.patch })

@@ -6,8 +6,8 @@ import ../rules/order { Order, Recheck, Refusal }
 import ../rules/patches { Patch }
 import ../rules/plan { History, Stop }
 import ../rules/rechecks { Rechecks }
+import ../rules/recorded_turns { RecordedTurn }
 import ../rules/spans { Minute, Span }
-import ../rules/suggested { Turn }
 import ./notebook
 import ./observer
 import ./site_clock
@@ -69,7 +69,7 @@ pub live shown_stop: Stop? = @stops.first_where(stop => @picked == stop)
 pub live shown_time: Minute = @shown_stop?.span.start else @morning.end()
 
 // The observer didn't ask for this to be saved, so a failure isn't worth a notice.
-live told = storage.slot("suggested", List<Turn>(), shows_notice: false)
+live record = storage.slot("suggested", List<RecordedTurn>(), shows_notice: false)
 
 task note_the_order {
   run while not notebook.is_loading
@@ -77,11 +77,13 @@ task note_the_order {
 
   site_clock.catch_up()
   now = site_clock.now
-  shown = suggested.turns_of(@next_order, now)
-  @told.change(kept => kept = suggested.updated(kept, shown, now))
+  shown = recorded_turns.turns_of(@next_order, now)
+  @record.change(turns => turns = recorded_turns.updated(turns, shown, now))
 }
 
-pub fn suggested_during(span: Span) -> List<Patch> { suggested.patches_during(@told.value, span) }
+pub fn suggested_during(span: Span) -> List<Patch> {
+  recorded_turns.patches_during(@record.value, span)
+}
 
 fn emergences_on(chosen: Morning) -> List<Emergence> {
   mornings.emergences(observer.place, chosen, observer.chosen.pace.minutes_each)
@@ -109,8 +111,8 @@ fn plan_for(chosen: Morning, history: History) -> Order {
   Order(observer.place, chosen, observer.chosen.pace, history)
 }
 
-fn had_by(time: Minute) -> List<Turn> {
-  suggested.had_by(@told.value, site_clock.next_morning, time)
+fn had_by(time: Minute) -> List<RecordedTurn> {
+  recorded_turns.had_by(@record.value, site_clock.next_morning, time)
 }
 
 fn why_declined() -> (Patch, Refusal)? {
@@ -129,7 +131,7 @@ fn why_left_out() -> (Patch, Refusal)? { (try @recheck?.patch, try @rechecks.why
 fn catch_up() {
   site_clock.catch_up()
   @saved_rechecks.read_again()
-  @told.read_again()
+  @record.read_again()
 }
 
 // A choice that's refused leaves the order as it was, with any recheck that it had.

@@ -1,15 +1,15 @@
 import ./fixtures { altair, deneb, vega }
 
-fn turn(patch: Patch, start: Minute) -> Turn {
-  Turn { patch, span: Span { start, end: start + 10 } }
+fn turn(patch: Patch, start: Minute) -> RecordedTurn {
+  RecordedTurn { patch, span: Span { start, end: start + 10 } }
 }
 
 test "a new order takes over from the next turn, and a patch that comes again is marked once" {
   before = [turn(vega, 0), turn(altair, 10), turn(deneb, 20)]
-  kept = updated(before, [turn(deneb, 0), turn(deneb, 10), turn(vega, 20)], 15)
-  expect kept == [turn(vega, 0), turn(altair, 10), turn(vega, 20)]
-  expect patches_during(kept, Span { start: 0, end: 30 }) == [vega, altair]
-  expect patches_during(kept, Span { start: 10, end: 20 }) == [altair]
+  record = updated(before, [turn(deneb, 0), turn(deneb, 10), turn(vega, 20)], 15)
+  expect record == [turn(vega, 0), turn(altair, 10), turn(vega, 20)]
+  expect patches_during(record, Span { start: 0, end: 30 }) == [vega, altair]
+  expect patches_during(record, Span { start: 10, end: 20 }) == [altair]
 }
 
 test "a turn that a change cut short gets its minutes back if that change is undone in time" {
@@ -20,14 +20,20 @@ test "a turn that a change cut short gets its minutes back if that change is und
 }
 
 test "an empty turn cuts one short too" {
-  kept = updated([turn(vega, 0)], [Turn { ..turn(vega, 5), patch: none }], 2)
-  expect patches_during(kept, Span { start: 4, end: 10 }) == [vega]
-  expect patches_during(kept, Span { start: 5, end: 10 }).is_empty()
+  record = updated([turn(vega, 0)], [RecordedTurn { ..turn(vega, 5), patch: none }], 2)
+  expect patches_during(record, Span { start: 4, end: 10 }) == [vega]
+  expect patches_during(record, Span { start: 5, end: 10 }).is_empty()
 }
 
 test "a record that an earlier version wrote is read" {
   saved = `[{"patch":{"hour":18,"band":12},"span":{"start":0,"end":10}}]`
-  expect json.decode<List<Turn>>(saved) == [turn(vega, 0)]
+  expect json.decode<List<RecordedTurn>>(saved) == [turn(vega, 0)]
+}
+
+test "a record is saved with its empty turns, and those that were shown late" {
+  saved = `[{"span":{"start":0,"end":10},"was_shown_late":true}]`
+  record = [RecordedTurn { ..turn(vega, 0), patch: none, was_shown_late: true }]
+  expect json.decode<List<RecordedTurn>>(saved) == record and json.encode(record) == saved
 }
 
 test "a turn is forgotten after 30 days" {
@@ -43,16 +49,16 @@ data Change { wait: Few, first: Few, minutes_each: Few, stops: List<Patch?> }
 test "however the order changes, each minute marks the patch that was being swept" (
   changes: List<Change>,
 ) {
-  var kept = List<Turn>(), shown = List<Turn>(), missed = List<Turn>()
-  var now = -1, current: Turn? = none, swept = List<Patch?>()
+  var record = List<RecordedTurn>(), shown = List<RecordedTurn>(), missed = List<RecordedTurn>()
+  var now = -1, current: RecordedTurn? = none, swept = List<Patch?>()
   for change in changes {
     length = change.minutes_each + 2
     shown = List.filled_by(min(change.stops.size, 6), i => {
       start = change.first + i * length
-      Turn { patch: change.stops[i], span: Span { start, end: start + length } }
+      RecordedTurn { patch: change.stops[i], span: Span { start, end: start + length } }
     })
 
-    kept = updated(kept, shown, now)
+    record = updated(record, shown, now)
     missed.extend(shown.filter(it => it.span.start <= now))
     for _ in 0..change.wait {
       now += 1
@@ -63,7 +69,7 @@ test "however the order changes, each minute marks the patch that was being swep
 
   for minute, patch in swept {
     span = Span { start: minute, end: minute + 1 }
-    marked = patches_during(kept, span)
+    marked = patches_during(record, span)
     if patch is some(expected) {
       expect marked == [expected]
     } else {
