@@ -7,7 +7,7 @@ import ./rules/plan
 import ./state/editor
 import ./state/notebook
 import ./state/observer
-import ./state/outlook
+import ./state/planner
 import ./state/review
 import ./state/site_clock
 import ./views/logbook { Logbook }
@@ -21,7 +21,7 @@ import ./views/totals { Totals }
 import ./views/watch_lists { WatchLists }
 
 // Every order on the page comes from the function that's proved to follow the settings.
-claim never uses plan.suggest except [outlook.plan_for]
+claim never uses plan.suggest except [planner.plan_for]
 
 // A session is saved just as the form made it, a backup held it, or the log had it before it was
 // deleted. So nothing on the way can make a hazy sweep deep.

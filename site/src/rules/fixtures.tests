@@ -8,6 +8,9 @@ import ./spans { Minute, Span }
 
 pub const kochi = Observatory { latitude: 33.56, longitude: 133.53, horizon: 5, sun_depth: 15 }
 
+// It's stricter than the usual settings, in both its horizon and its Sun depth.
+pub const valley = Observatory { ..kochi, horizon: 40, sun_depth: 18 }
+
 pub const usual_pace = Pace { patch_count: 9, minutes_each: 10 }
 
 // The patches that these stars are in.

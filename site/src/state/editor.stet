@@ -9,7 +9,7 @@ import ./brush
 import ./kept_form
 import ./notebook
 import ./observer
-import ./outlook
+import ./record
 import ./site_clock
 
 // It's none while the form is closed.
@@ -141,7 +141,7 @@ pub fn read(typed: Draft) -> Session {
 }
 
 // By the time a session is logged, the page has moved on to the next morning's plan.
-pub fn suggested_during(times: Times) -> List<Patch> { outlook.suggested_during(span_of(times)) }
+pub fn suggested_during(times: Times) -> List<Patch> { record.patches_during(span_of(times)) }
 
 // The morning's turns so far, or the last morning's if they haven't begun.
 fn likely_span() -> Span {

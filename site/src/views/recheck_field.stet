@@ -2,7 +2,7 @@
 import widgets/combobox { Combobox }
 import ../rules/order { Refusal }
 import ../rules/patches { Patch }
-import ../state/outlook
+import ../state/recheck
 import ./words
 
 pub view RecheckField() {
@@ -10,7 +10,7 @@ pub view RecheckField() {
 
   fn choose(patch: Patch) {
     @typed = ""
-    outlook.choose_recheck(patch)
+    recheck.choose(patch)
   }
 
   <div class="recheck" tabindex="-1">
@@ -28,16 +28,16 @@ pub view RecheckField() {
     >
       view row(patch) { {patch.name()} }
     </Combobox>
-    for (patch, why) in outlook.refusals key "{patch.name()} {why.name}" {
+    for (patch, why) in recheck.warnings key "{patch.name()} {why.name}" {
       <p class="warning" role="alert">{explanation(patch.name(), why)}</p>
     }
-    if outlook.recheck is some(chosen) {
+    if recheck.chosen is some(chosen) {
       <p class="row chosen">
         <span>
           <strong>{chosen.patch.name()}</strong>
           ", {words.landmark(chosen.patch)}"
         </span>
-        <button class="small end" aria-label="Clear the recheck" on.click={outlook.clear_recheck()}>
+        <button class="small end" aria-label="Clear the recheck" on.click={recheck.clear()}>
           "Clear"
         </button>
       </p>
