@@ -1,10 +1,126 @@
-// A morning's rechecks, and which of them a new choice or a clear leaves standing. `had` is always
-// that morning's turns which the observer has had: those that were shown in time, and have begun.
+// The rules for rechecks: first how one is fitted into an order, and then which of a morning's
+// stand when another is chosen, or the choice is cleared. `usual` is always the order without any.
 import json { Json }
 import ./mornings { Morning }
-import ./order { Order, Recheck, Refusal }
+import ./order { Order }
+import ./patches { Patch }
+import ./plan { Stop }
+import ./priority
 import ./recorded_turns { RecordedTurn }
+import ./spans { Minute, Span, minutes_per_day }
 
+// `midnight` names the morning that it's for.
+pub data Recheck is Json { patch: Patch, chosen_at: Minute, midnight: Minute }
+
+// The last is for a patch that would go back to a turn that has begun, once the recheck that it
+// replaces was gone. That takes a recheck which a change has moved into the past.
+pub type Refusal = no_turn_left | turn_has_begun | usual_turn_has_begun
+
+// Midnight moves with the site, so it's for the morning whose midnight is nearest.
+pub fn Recheck.is_for(self, morning: Morning) -> Bool {
+  morning.midnight - minutes_per_day / 2 <= @midnight < morning.midnight + minutes_per_day / 2
+}
+
+// Whether the patch has a turn in this order that had begun when it was chosen.
+fn Recheck.has_begun_in(self, shown: Order) -> Bool {
+  shown.stops.any(stop => stop.patch == @patch and stop.span.start <= @chosen_at)
+}
+
+// Whether the patch could have a turn, along with any trade that this would take.
+spec fn is_open_to(chosen: Recheck, turn: Span, so_far: Order) -> Bool {
+  chosen.chosen_at < turn.start
+    and plan.is_observable(so_far.place, chosen.patch, turn)
+    and every own in so_far.stops {
+      every other in so_far.stops {
+        if own.patch == chosen.patch and other.span == turn and other != own {
+          plan.is_observable(so_far.place, other.patch, own.span)
+            and not priority.is_in_moon_glare(so_far.place, other.patch, own.span.start)
+        }
+      }
+    }
+}
+
+// The order, with the patch in it. `so_far` has the morning's earlier rechecks, if there were any.
+pub fn Recheck.fit(self, so_far: Order) -> Order {
+  // It's still an order for that site, morning and pace, with all that this means.
+  claim if succeeds {
+    identical(result.place, so_far.place)
+      and result.turns == so_far.turns
+      and result.pace == so_far.pace
+  }
+
+  // It's refused just when its own turn had begun, or no turn is open to it.
+  claim fails
+    == ((any own in so_far.stops { own.patch == @patch and own.span.start <= @chosen_at })
+      or every turn in so_far.turns { not is_open_to(self, turn, so_far) })
+
+  // Otherwise it has the first turn that's open to it.
+  claim if succeeds {
+    any mine in result.stops { mine.patch == @patch }
+  }
+
+  claim if succeeds {
+    every mine in result.stops {
+      if mine.patch == @patch {
+        is_open_to(self, mine.span, so_far) and every turn in so_far.turns {
+          if turn.start < mine.span.start { not is_open_to(self, turn, so_far) }
+        }
+      }
+    }
+  }
+
+  // The stop that had that turn takes the patch's own, if it had one, and the others stay.
+  claim if succeeds {
+    every other in so_far.stops {
+      if other.patch != @patch {
+        if result.stops.has(Stop { patch: @patch, span: other.span }) {
+          every own in so_far.stops {
+            if own.patch == @patch {
+              result.stops.has(Stop { patch: other.patch, span: own.span })
+            }
+          }
+        } else {
+          result.stops.has(other)
+        }
+      }
+    }
+  }
+
+  // There's no other new stop, so without a trade that one drops out.
+  claim if succeeds {
+    every stop in result.stops {
+      stop.patch == @patch
+        or so_far.stops.has(stop)
+        or so_far.stops.has(Stop { patch: @patch, span: stop.span }) and any other in so_far.stops {
+          other.patch == stop.patch and result.stops.has(Stop { patch: @patch, span: other.span })
+        }
+    }
+  }
+
+  // Nobody is sent to a turn that had begun, and none of those is taken away.
+  claim if succeeds {
+    (every stop in result.stops { so_far.stops.has(stop) or @chosen_at < stop.span.start })
+      and every stop in so_far.stops { result.stops.has(stop) or @chosen_at < stop.span.start }
+  }
+
+  if @has_begun_in(so_far) { fail Refusal.turn_has_begun }
+  own = so_far.turn_of(@patch)
+  taken =
+    so_far.turns.first_where(turn => @can_take(turn, own, so_far)) else fail Refusal.no_turn_left
+  so_far.giving(taken, @patch)
+}
+
+fn Recheck.can_take(self, turn: Span, own: Span?, so_far: Order) -> Bool {
+  if turn.start <= @chosen_at or not plan.is_observable(so_far.place, @patch, turn) { return false }
+  if own == turn { return true }
+
+  // The other patch in a trade is an ordinary stop, so the Moon still counts for it.
+  (some(later), some(other)) = (own, so_far.patch_at(turn)) else return true
+  plan.is_observable(so_far.place, other, later)
+    and not priority.is_in_moon_glare(so_far.place, other, later.start)
+}
+
+// A morning's rechecks.
 pub data Rechecks {
   // Those that were replaced or cleared too late to be undone, in the order that they were chosen.
   standing: List<Recheck> = [],
@@ -73,6 +189,8 @@ pub fn Rechecks.why_left_out(self, usual: Order) -> Refusal? {
   none
 }
 
+// Here and below, `had` is the morning's turns that the observer has had: those that were shown in
+// time, and have begun.
 pub fn Rechecks.cleared(self, usual: Order, had: [RecordedTurn]) -> Rechecks {
   claim result.chosen is none
 

@@ -1,10 +1,10 @@
 // Choosing and clearing a recheck for the next dawn. This and the record import each other, since
 // the record notes the order that's made here, and a choice depends on which turns were had.
 import storage
-import ../rules/order { Order, Recheck, Refusal }
+import ../rules/order { Order }
 import ../rules/patches { Patch }
 import ../rules/plan { Stop }
-import ../rules/rechecks { Rechecks }
+import ../rules/rechecks { Recheck, Rechecks, Refusal }
 import ../rules/spans { Minute }
 import ./notebook
 import ./planner

@@ -1,7 +1,7 @@
 // Where a patch is chosen for a second look before the next dawn.
 import widgets/combobox { Combobox }
-import ../rules/order { Refusal }
 import ../rules/patches { Patch }
+import ../rules/rechecks { Refusal }
 import ../state/recheck
 import ./words
 

@@ -1,5 +1,7 @@
-import ./fixtures { japan, kochi, kochi_with, usual_pace }
+import ./fixtures { altair, japan, kochi, kochi_with, usual_pace, vega }
+import ./observatory { Observatory }
 import ./obstacles { Obstacle }
+import ./plan { History, Pace }
 
 // Each patch crosses this gap in an hour or two, and none is left for the first turn of 3 March.
 const courtyard = kochi_with([Obstacle { name: "Wall", from: 115, to: 75, height: 90 }])
@@ -16,10 +18,10 @@ fn rechecked(usual: Order, patch: Patch, chosen_at: Minute) -> Order {
 
 // The turns that aren't as usual, numbered from 1, with what they have now.
 fn changes(usual: Order, patch: Patch, chosen_at: Minute = 0) -> List<Text> {
-  order = rechecked(usual, patch, chosen_at)
+  after = rechecked(usual, patch, chosen_at)
   var changed = List<Text>()
   for index, turn in usual.turns {
-    now = order.patch_at(turn)
+    now = after.patch_at(turn)
     if now != usual.patch_at(turn) { changed.push("{index + 1}: {now?.name() else "empty"}") }
   }
 
@@ -78,6 +80,18 @@ test "a recheck stays with its morning when the site moves, and is for no other"
     == [false, true, false]
 }
 
+test "the rechecks that a browser has saved are read, and are written the same way" {
+  saved =
+    `{"stet_version":2,"standing":[{"patch":{"hour":18,"band":12},"chosen_at":1,"midnight":5}],`
+      + `"chosen":{"patch":{"hour":19,"band":9},"chosen_at":9,"midnight":5}}`
+  both = Rechecks {
+    standing: [Recheck { patch: vega, chosen_at: 1, midnight: 5 }],
+    chosen: Recheck { patch: altair, chosen_at: 9, midnight: 5 },
+  }
+
+  expect json.decode_saved<Rechecks>(saved) == both and json.encode(both) == saved
+}
+
 // Tries the patch in each turn, and keeps the first order in which every stop can be swept.
 fn model(usual: Order, patch: Patch, chosen_at: Minute) -> List<Stop> {
   for stop in usual.stops {
@@ -85,21 +99,21 @@ fn model(usual: Order, patch: Patch, chosen_at: Minute) -> List<Stop> {
   }
 
   for turn in usual.turns.filter(it => it.start > chosen_at) {
-    var order = usual.stops.filter(stop => stop.patch != patch and stop.span != turn)
-    order.push(Stop { patch, span: turn })
+    var stops = usual.stops.filter(stop => stop.patch != patch and stop.span != turn)
+    stops.push(Stop { patch, span: turn })
     for own in usual.stops.filter(stop => stop.patch == patch and stop.span != turn) {
       for other in usual.stops.filter(stop => stop.span == turn) {
-        order.push(Stop { patch: other.patch, span: own.span })
+        stops.push(Stop { patch: other.patch, span: own.span })
       }
     }
 
-    can_be_swept = order.all(
+    can_be_swept = stops.all(
       stop => usual.stops.has(stop)
         or plan.is_observable(usual.place, stop.patch, stop.span)
           and (stop.patch == patch
             or not priority.is_in_moon_glare(usual.place, stop.patch, stop.span.start))
     )
-    if can_be_swept { return order.sorted_by(stop => stop.span.start) }
+    if can_be_swept { return stops.sorted_by(stop => stop.span.start) }
   }
 
   fail Refusal.no_turn_left
