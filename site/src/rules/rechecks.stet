@@ -1,5 +1,5 @@
-// The rules for rechecks: first how one is fitted into an order, and then which of a morning's
-// stand when another is chosen, or the choice is cleared. `usual` is always the order without any.
+// The rules for rechecks. The first half fits one into an order, and the second decides which ones
+// stand after a new choice or a clear. `usual` is always the order that has no rechecks.
 import json { Json }
 import ./mornings { Morning }
 import ./order { Order }
@@ -12,9 +12,13 @@ import ./spans { Minute, Span, minutes_per_day }
 // `midnight` names the morning that it's for.
 pub data Recheck is Json { patch: Patch, chosen_at: Minute, midnight: Minute }
 
-// The last is for a patch that would go back to a turn that has begun, once the recheck that it
-// replaces was gone. That takes a recheck which a change has moved into the past.
-pub type Refusal = no_turn_left | turn_has_begun | usual_turn_has_begun
+pub type Refusal =
+  | no_turn_left
+  | turn_has_begun
+  // The page shows the patch in a turn that's still to come. But only the recheck that it would
+  // replace put it there, so it would go back to one that has begun. That takes a recheck which a
+  // change has moved into the past.
+  | usual_turn_has_begun
 
 // Midnight moves with the site, so it's for the morning whose midnight is nearest.
 pub fn Recheck.is_for(self, morning: Morning) -> Bool {
@@ -24,6 +28,11 @@ pub fn Recheck.is_for(self, morning: Morning) -> Bool {
 // Whether the patch has a turn in this order that had begun when it was chosen.
 fn Recheck.has_begun_in(self, shown: Order) -> Bool {
   shown.stops.any(stop => stop.patch == @patch and stop.span.start <= @chosen_at)
+}
+
+// Whether a turn is the second look that this asks for.
+fn Recheck.is_met_by(self, patch: Patch?, turn: Span) -> Bool {
+  patch == @patch and @chosen_at < turn.start
 }
 
 // Whether the patch could have a turn, along with any trade that this would take.
@@ -140,8 +149,10 @@ pub fn Rechecks.on(self, morning: Morning) -> Rechecks {
   }
 }
 
-pub fn Rechecks.all(self) -> List<Recheck> {
-  if @chosen is some(last) { @standing + [last] } else { @standing }
+// When a stop was chosen, if it's one of these.
+pub fn Rechecks.time_chosen(self, stop: Stop) -> Minute? {
+  all = if @chosen is some(last) { @standing + [last] } else { @standing }
+  all.last_where(it => it.is_met_by(stop.patch, stop.span))?.chosen_at
 }
 
 // The usual order, with each of them that still fits.
@@ -218,12 +229,12 @@ pub fn Rechecks.cleared(self, usual: Order, had: [RecordedTurn]) -> Rechecks {
   last = @chosen else return self
   without = fit_each(@standing, usual)
   shown = fit_next(last, without)
+  has_had_its_turn = had.any(turn => last.is_met_by(turn.patch, turn.span))
 
   // If a change moved its own turn into the past, the other half of its trade may still be had.
-  stands = had.any(
-    turn => turn.patch == last.patch and last.chosen_at < turn.span.start
-      or turn.is_in(shown) and not turn.is_in(without)
-  )
+  undoing_loses_a_turn = had.any(turn => turn.is_in(shown) and not turn.is_in(without))
+
+  stands = has_had_its_turn or undoing_loses_a_turn
   Rechecks { standing: if stands { @standing + [last] } else { @standing } }
 }
 
@@ -247,11 +258,14 @@ pub fn Rechecks.choosing(self, choice: Recheck, usual: Order, had: [RecordedTurn
   // A change may since have taken that turn out of the order.
   if had.any(turn => turn.patch == choice.patch) { fail Refusal.turn_has_begun }
 
-  changed = Rechecks { ..@cleared(usual, had), chosen: choice }
-  why = changed.why_left_out(usual) else return changed
-  if why == :turn_has_begun and not choice.has_begun_in(@fit(usual)) {
+  remaining = @cleared(usual, had)
+  so_far = remaining.fit(usual)
+  if choice.has_begun_in(so_far) {
+    if choice.has_begun_in(@fit(usual)) { fail Refusal.turn_has_begun }
     fail Refusal.usual_turn_has_begun
   }
 
-  fail why
+  // This fails if no turn is left for it.
+  _ = choice.fit(so_far)
+  Rechecks { ..remaining, chosen: choice }
 }

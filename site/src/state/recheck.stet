@@ -57,10 +57,7 @@ pub fn clear() {
 }
 
 // When a stop of the next dawn's order was chosen, if it's a recheck.
-pub fn time_chosen(stop: Stop) -> Minute? {
-  @for_next_dawn.all()
-    .last_where(it => it.patch == stop.patch and it.chosen_at < stop.span.start)?.chosen_at
-}
+pub fn time_chosen(stop: Stop) -> Minute? { @for_next_dawn.time_chosen(stop) }
 
 // A tab that has just woken may not know the time, or what another tab has chosen.
 fn catch_up() {
