@@ -2,7 +2,7 @@
 import ./observatory { Observatory }
 import ./patches { Patch }
 import ./sky
-import ./spans { Minute, minutes_per_day }
+import ./spans { Minute, Span, minutes_per_day }
 
 const minutes_per_degree = 4.0
 const half_a_day = minutes_per_day / 2
@@ -58,56 +58,54 @@ fn last_dark_minute(place: Observatory, midnight: Minute) -> Minute? {
 
 pub fn Morning.end(self) -> Minute { @dawn else @midnight }
 
+pub fn Morning.last_turn(self, minutes_each: Int) -> Span {
+  Span { start: @end() - minutes_each, end: @end() }
+}
+
 // `in_days` counts to the patch's first morning, so it's 0 or less once the patch is out.
 pub data Emergence { patch: Patch, in_days: Int }
 
 pub fn Emergence.is_out(self) -> Bool { @in_days <= 0 }
 
 // The patches that have lately come within reach in the east, or soon will, from the earliest to
-// the latest. The last turn begins `minutes_needed` before dawn.
+// the latest.
 //
 // A patch may come and go, both within a turn and from one week to the next. So it has to be clear
 // for the whole last turn, and only the first time on its way up counts.
-pub fn emergences(place: Observatory, morning: Morning, minutes_needed: Int) -> List<Emergence> {
+pub fn emergences(place: Observatory, morning: Morning, minutes_each: Int) -> List<Emergence> {
   today = days_per_year + emerging_days
-  turns = List.filled_by(today + emerging_days + 1, index => {
-    other = morning.plus_days(place, index - today)
-    LastTurn {
-      start: other.end() - minutes_needed,
-      end: other.end(),
-      has_dawn: other.dawn is not none,
-    }
-  })
-
+  days = List.filled_by(today + emerging_days + 1, index => morning.plus_days(place, index - today))
   oldest = today + 1 - emerging_days
   found = patches.all.filter_map(patch => {
-    first = oldest + try turns[oldest..].find_where(
-      turn => place.is_rising(patch, turn.start) and turn.has_in_view(place, patch)
+    first = oldest + try days[oldest..].find_where(
+      day => place.is_rising(patch, day.last_turn(minutes_each).start)
+        and day.has_in_view(place, patch, minutes_each)
     )
-    if was_in_view(place, patch, turns[..first]) { return none }
+    if was_in_view(place, patch, days[..first], minutes_each) { return none }
     Emergence { patch, in_days: first - today }
   })
 
   found.sorted_by(emerged => emerged.in_days)
 }
 
-data LastTurn { start: Minute, end: Minute, has_dawn: Bool }
-
-// Trying the end first rules most patches out much sooner.
-fn LastTurn.has_in_view(self, place: Observatory, patch: Patch) -> Bool {
-  if not @has_dawn or not place.is_clear(patch, @end) { return false }
-  for time in @start..@end {
+// Whether a patch is clear for the whole last turn. Trying dawn first rules most out much sooner.
+fn Morning.has_in_view(self, place: Observatory, patch: Patch, minutes_each: Int) -> Bool {
+  if @dawn is none or not place.is_clear(patch, @end()) { return false }
+  turn = @last_turn(minutes_each)
+  for time in turn.start..turn.end {
     if not place.is_clear(patch, time) { return false }
   }
 
   true
 }
 
-// Whether a patch was clear for the latest of these turns, or for any other on its way up.
-fn was_in_view(place: Observatory, patch: Patch, earlier: [LastTurn]) -> Bool {
+// Whether a patch was in view on the latest of these mornings, or on any other of its way up.
+fn was_in_view(place: Observatory, patch: Patch, earlier: [Morning], minutes_each: Int) -> Bool {
   // The way up began under the pole. The meridian is no sign of that, since a patch can slip back
   // across it when dawn comes much earlier each day.
-  last_down = earlier.find_last_where(turn => place.hour_angle(patch.center(), turn.start) > 90.0)
+  last_down = earlier.find_last_where(
+    day => place.hour_angle(patch.center(), day.last_turn(minutes_each).start) > 90.0
+  )
   way_up = earlier[min((last_down else -1) + 1, earlier.size - 1)..]
-  way_up.last_where(turn => turn.has_in_view(place, patch)) is not none
+  way_up.last_where(day => day.has_in_view(place, patch, minutes_each)) is not none
 }

@@ -2,7 +2,7 @@
 import ../rules/coverage { Coverage }
 import ../rules/patches
 import ../rules/plan { History, Stop }
-import ../rules/spans { Minute, Span }
+import ../rules/spans { Minute }
 import ./notebook
 import ./observer
 import ./planner
@@ -27,11 +27,7 @@ pub live emergences = if @days_ahead == 0 {
 
 pub live emerging = @emergences.filter(it => it.is_out()).map(it => it.patch)
 
-live last_turn = Span {
-  start: @morning.end() - observer.chosen.pace.minutes_each,
-  end: @morning.end(),
-}
-
+live last_turn = @morning.last_turn(observer.chosen.pace.minutes_each)
 pub live in_reach = patches.all.filter(it => plan.is_observable(observer.place, it, @last_turn))
 
 pub live stops: List<Stop> = if @days_ahead == 0 {
