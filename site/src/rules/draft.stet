@@ -74,17 +74,28 @@ pub fn Draft.to_session(self, span: Span, swept: [Patch], deep_limit: Magnitude)
   }
 }
 
-// How many of a session's patches never came into view, which hints at a wrong time or a slip of
-// the hand. It's only a hint, since the session may have been at another site.
+// How many of a session's patches lay out of sight, which hints at a wrong time or a slip of the
+// hand. It's only a hint, since the session may have been at another site.
 pub fn count_out_of_sight(session: Session, place: Observatory) -> Int {
-  times = List.filled_by(9, step => session.span.start + session.span.length() * step / 8)
   session.patches.count(
-    patch => times.all(at => place.direction(patch.center(), at).altitude < 0.0)
-      or stays_hidden(patch, session.span, place)
+    patch => seems_down(patch, session.span, place) or stays_hidden(patch, session.span, place)
   )
 }
 
-// Every minute is tried, since a patch soon crosses a gap between two obstacles.
+// Whether its middle is below the horizon at the start, the end and seven moments between. This is
+// more than a shortcut for `stays_hidden`: it also takes in a patch that's up only between two of
+// them, and so lay below the horizon for nearly all of the session.
+fn seems_down(patch: Patch, span: Span, place: Observatory) -> Bool {
+  for eighths in 0..=8 {
+    time = span.start + span.length() * eighths / 8
+    if place.direction(patch.center(), time).altitude >= 0.0 { return false }
+  }
+
+  true
+}
+
+// Whether its middle is always below the horizon or behind an obstacle. Every minute is tried,
+// since a patch soon crosses a gap between two obstacles.
 fn stays_hidden(patch: Patch, span: Span, place: Observatory) -> Bool {
   for time in span.start..=span.end {
     middle = place.direction(patch.center(), time)
