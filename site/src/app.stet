@@ -77,7 +77,7 @@ view Page() {
       <div class="desk">
         <SkyChart/>
         if editor.form is some(form) {
-          <SessionForm key={editor.times_shown} opened={form.typed}/>
+          <SessionForm key={editor.fields_key} opened={form.typed}/>
         } else {
           <PlanPanel/>
         }

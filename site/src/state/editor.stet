@@ -16,8 +16,8 @@ import ./site_clock
 pub var form: Form? = none
 pub var has_come_back = false
 
-// Its fields start over whenever this changes.
-pub var times_shown = 0
+// This changes each time that a form is shown, which makes its fields start over.
+pub var fields_key = 0
 
 live correction: Correction? = if @form?.purpose is some(:correction(found)) { found } else { none }
 
@@ -63,7 +63,7 @@ fn bring_back() {
 
 fn show(shown: Form, has_come_back: Bool) {
   (@form, @has_come_back) = (shown, has_come_back)
-  @times_shown += 1
+  @fields_key += 1
 }
 
 pub fn open_new() {
