@@ -6,45 +6,28 @@ import widgets/combobox { Combobox }
 import widgets/dialog { Dialog }
 import ../rules/obstacles
 import ../rules/settings { Settings }
+import ../rules/settings_draft { SettingsDraft }
 import ../rules/towns { Town }
 import ../state/observer
 import ../state/site_clock
 import ./obstacle_fields { ObstacleFields }
 
 pub view SettingsDialog(on.close) {
-  var seen = observer.chosen
-  var typed = observer.chosen
+  var draft = SettingsDraft(observer.chosen)
   var entries = obstacles.entries_for(observer.place.obstacles)
-
-  // The name that the position and zone in the fields came with. It's none once the observer has
-  // typed either, or pressed "Find me".
-  var placed_as: Text? = observer.chosen.site_name
-
-  // Typing a town's name counts as picking it.
-  live meant: Settings = if @placed_as is some(name)
-      and name.trim() != @typed.site_name.trim()
-      and towns.named(@typed.site_name) is some(town) {
-    @typed.moved_to(town)
-  } else {
-    @typed
-  }
-
-  live is_zone_known = site_clock.is_known_zone(@meant.zone)
+  live is_zone_known = site_clock.is_known_zone(@draft.meant().zone)
 
   fn save() {
     if not @is_zone_known { return Window.focus("zone") }
-    var changed = copy @meant
-    changed.place.obstacles =
-      obstacles.from_entries(@entries) else return obstacle_fields.focus_mistake(@entries)
-    if changed.site_name.is_blank() { changed.site_name = "My site" }
-    if observer.choose(changed, @seen) { on.close() }
+    skyline = obstacles.from_entries(@entries) else return obstacle_fields.focus_mistake(@entries)
+    if observer.choose(@draft.to_settings(skyline), @draft.original) { on.close() }
   }
 
   <Dialog aria-label="Site and habits" on.close={on.close()}>
     <form on.submit={save()}>
       <h2>"Your site"</h2>
-      <SiteFields typed={edit @typed} placed_as={edit @placed_as}/>
-      if @meant.is_only_renamed(@seen) {
+      <SiteFields draft={edit @draft}/>
+      if @draft.is_only_renamed() {
         <p class="warning" role="status">
           "Your site hasn't moved. To move it, pick a town or type its position."
         </p>
@@ -53,10 +36,10 @@ pub view SettingsDialog(on.close) {
         <p class="danger" role="alert">"Name a time zone such as Asia/Tokyo."</p>
       }
       <h2>"Your skyline"</h2>
-      <ObstacleFields horizon={@typed.place.horizon} entries={edit @entries}/>
+      <ObstacleFields horizon={@draft.typed.place.horizon} entries={edit @entries}/>
       <h2>"How you sweep"</h2>
-      <HabitFields typed={edit @typed}/>
-      if observer.chosen != @seen {
+      <HabitFields typed={edit @draft.typed}/>
+      if observer.chosen != @draft.original {
         <p class="danger" role="alert">
           "Your settings were changed in another tab. Cancel, and open this again."
         </p>
@@ -69,28 +52,26 @@ pub view SettingsDialog(on.close) {
   </Dialog>
 }
 
-view SiteFields(edit typed: Settings, edit placed_as: Text?) {
+view SiteFields(edit draft: SettingsDraft) {
   var is_refused = false
-  live search: Text = if @typed.site_name == observer.chosen.site_name {
+  live search: Text = if @draft.typed.site_name == observer.chosen.site_name {
     ""
   } else {
-    @typed.site_name
+    @draft.typed.site_name
   }
 
   live matches = Town.all.filter(town => text_search.contains(town.label, @search))
 
-  fn pick(town: Town) { (@typed, @placed_as) = (@typed.moved_to(town), town.label) }
-
   fn locate() {
-    (@is_refused, @placed_as) = (false, none)
+    @is_refused = false
+    @draft.note_placed_by_hand()
     found = await navigator.geolocation.current_position() catch _ {
       @is_refused = true
       return
     }
 
-    (@typed.site_name, @typed.zone) = ("My site", locale.zone_name() else "UTC")
-    @typed.place.latitude = found.coords.latitude.round_to(2)
-    @typed.place.longitude = found.coords.longitude.round_to(2)
+    (latitude, longitude) = (found.coords.latitude.round_to(2), found.coords.longitude.round_to(2))
+    @draft.take_device_position(latitude, longitude, locale.zone_name() else "UTC")
   }
 
   <div class="pair">
@@ -98,10 +79,10 @@ view SiteFields(edit typed: Settings, edit placed_as: Text?) {
       <Combobox
         aria-label="Site name"
         placeholder="A town, or any name"
-        text={@typed.site_name}
+        text={@draft.typed.site_name}
         options={@matches}
-        on.input={@typed.site_name = value}
-        on.pick={pick(value)}
+        on.input={@draft.typed.site_name = value}
+        on.pick={@draft.pick(value)}
       >
         view row(town) { {town.label} }
       </Combobox>
@@ -118,20 +99,30 @@ view SiteFields(edit typed: Settings, edit placed_as: Text?) {
   <div class="pair">
     <label>
       "Latitude, ° north"
-      <input required value={edit @typed.place.latitude} on.input={@placed_as = none}/>
+      <input
+        required
+        value={edit @draft.typed.place.latitude}
+        on.input={@draft.note_placed_by_hand()}
+      />
     </label>
     <label>
       "Longitude, ° east"
-      <input required value={edit @typed.place.longitude} on.input={@placed_as = none}/>
+      <input
+        required
+        value={edit @draft.typed.place.longitude}
+        on.input={@draft.note_placed_by_hand()}
+      />
     </label>
     <small class="muted">"South and west are negative."</small>
   </div>
   <div class="pair">
     <label>
-      "Time zone" <input id="zone" value={edit @typed.zone} on.input={@placed_as = none}/>
+      "Time zone"
+      <input id="zone" value={edit @draft.typed.zone} on.input={@draft.note_placed_by_hand()}/>
     </label>
     <label>
-      "Horizon height, °" <input required inputmode="numeric" value={edit @typed.place.horizon}/>
+      "Horizon height, °"
+      <input required inputmode="numeric" value={edit @draft.typed.place.horizon}/>
     </label>
   </div>
 }
