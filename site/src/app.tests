@@ -3,7 +3,9 @@ import json
 import test_tabs { css, open_tab }
 import ./rules/fixtures { ridge }
 import ./rules/settings { Settings, usual }
-import ./steps { open_notebook, open_with, settings_with, wait_until }
+import ./steps {
+  drag, fill_session, open_notebook, open_with, settings_with, spot, totals, wait_until,
+}
 
 with test_tabs
 
@@ -17,6 +19,26 @@ test "the page opens on the next dawn, and can look ahead" {
   expect tab.texts(css(".morning h2")) == ["Wednesday, Mar 3"]
   tab.click("your next dawn")
   expect tab.texts(css(".morning h2")) == ["Tuesday, Mar 2"]
+}
+
+test "the README's example runs as it says, on any day" {
+  set_time_limit(2m)
+
+  (time, date, column) =
+    each(("18:00", "2027-03-01", 2), ("04:30", "2027-07-20", 10), ("12:00", "2028-11-05", 18))
+  wait_until(time, date: date)
+  tab = open_tab("/")
+  tab.click("Start my own notebook")
+  tab.click(css(".plan li:first-child button"))
+  expect tab.has_text(css(".plan figcaption"), "At {tab.texts(css(".plan .when"))[0]}, look ")
+  tab.click("Log a session")
+  top_row = spot(column, 80)
+  drag(tab, top_row, top_row)
+  fill_session(tab, "2027-01-01", "04:00", "05:00", "12")
+  expect tab.texts(css(".verdict p")) == ["1 h 00 min. This counts as a deep sweep."]
+  tab.click("Save session")
+  expect totals(tab)[0] == "1 h 00 min"
+  expect tab.texts(css("tbody tr")) == ["Jan 1, 2027 04:00–05:00 1 h 00 min 1 12.0 Deep"]
 }
 
 test "a page that's left open moves on at dawn, and not at midnight" {
