@@ -74,17 +74,19 @@ pub fn Order.giving(self, taken: Span, patch: Patch) -> Order {
     Stop { patch: try @patch_at(if own == turn { taken } else { turn }), span: turn }
   })
 
-  // The turns are still in order, and each patch still has just one.
+  // The turns are still in order.
   prove every later in 0..stops.size {
     every earlier in 0..later { stops[earlier].span.end <= stops[later].span.start }
   }
 
+  // Each patch had just one turn.
   prove every a in @stops {
     every b in @stops {
       if a.patch == b.patch { a.span == b.span }
     }
   }
 
+  // So it still has. The prover can do without this step, but only after a long search.
   prove every a in stops {
     every b in stops {
       if a.patch == b.patch { a.span == b.span }
